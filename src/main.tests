@@ -1,0 +1,35 @@
+// These tests run the real main on a simulated network, disk and clock.
+import server/scenarios { checkpoint, power_loss, send_sigterm, start, write_bytes }
+import ./samples
+
+with scenarios
+
+fn with_server(scenario: fn()) {
+  scenarios.run(main, settings: ["--listen", "127.0.0.1:8090"], scenario)
+}
+
+// Sends a line on the named connection, which stays open, and returns the reply.
+fn send(connection: Str, line: Str) -> Text {
+  write_bytes(connection, "{line}\n", 10s).bytes().utf8_lossy()
+}
+
+test "a puzzle is found by its code after a power failure" {
+  with_server(() => {
+    resume = send("before", samples.easy).trim()
+    power_loss()
+    start([])
+    expect send("after", resume).contains("r1 | [5] [3]  .  |  .  [7]  .  |  .   .   .  |")
+    expect send("after", "resume bbbb-bbbb-bbbb").contains("no game")
+  })
+}
+
+test "a shutdown doesn't wait for an idle solver" {
+  with_server(() => {
+    _ = send("a", samples.easy)
+    since = checkpoint()
+    send_sigterm()
+    expect since.exit_codes() == [0]
+    elapsed_ms = checkpoint().at - since.at
+    expect elapsed_ms < 1000
+  })
+}
