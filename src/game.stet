@@ -1,9 +1,9 @@
 // The coach's copy of one paper sudoku.
 import server/store
-import ./grid { Grid }
+import ./puzzle { Puzzle }
 
-pub type Game { pub readonly printed: Grid }
+pub type Game { pub readonly puzzle: Puzzle }
 
 pub Game is store.Row
 
-pub fn Game.new(printed: Grid) -> Game { Game { printed } }
+pub fn Game.new(puzzle: Puzzle) -> Game { Game { puzzle } }

@@ -7,6 +7,61 @@ pub type Digit = Int where 1 <= it <= 9
 pub type Square = Int where 0 <= it < 81
 
 pub type Grid = [Digit?; 81]
+pub type FullGrid = [Digit; 81]
+
+pub data Placement { square: Square, digit: Digit }
+
+// ## Houses
+
+// A house is a row, a column or a box. Boxes are numbered in reading order too.
+pub type HouseKind = box | row | column
+pub type Index = Int where 0 <= it < 9
+pub data House { kind: HouseKind, index: Index }
+
+pub fn houses(kind: HouseKind) -> List<House> { List.filled_by(9, index => House { kind, index }) }
+
+pub const all_houses: List<House> = HouseKind.all.flat_map(kind => houses(kind))
+
+pub fn house_of(kind: HouseKind, square: Square) -> House {
+  index = match kind {
+    :box => square / 27 * 3 + square % 9 / 3
+    :row => square / 9
+    :column => square % 9
+  }
+
+  House { kind, index }
+}
+
+pub fn House.square(self, at: Index) -> Square {
+  match @kind {
+    :box => @index / 3 * 27 + @index % 3 * 3 + at / 3 * 9 + at % 3
+    :row => @index * 9 + at
+    :column => at * 9 + @index
+  }
+}
+
+// Two squares see each other if they share a house.
+pub fn sees(a: Square, b: Square) -> Bool {
+  a != b and (a / 9 == b / 9 or a % 9 == b % 9 or house_of(:box, a) == house_of(:box, b))
+}
+
+// Returns whether two placements can't both be in a solution.
+pub fn clash(a: Placement, b: Placement) -> Bool {
+  if a.digit == b.digit { sees(a.square, b.square) } else { a.square == b.square }
+}
+
+// Returns another square that sees this placement and has the same digit.
+pub fn find_repeat(digits: Grid, placement: Placement) -> Square? {
+  for square in 0..81 {
+    if digits[square] == placement.digit and sees(square, placement.square) { return square }
+  }
+
+  none
+}
+
+// ## Text
+
+pub fn name(square: Square) -> Text { "r{square / 9 + 1}c{square % 9 + 1}" }
 
 // Reads digits in order, with `.`, `0` or `_` for an empty square. Spaces and bars are ignored.
 pub fn parse_squares(text: Str) -> List<Digit?>? {

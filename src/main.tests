@@ -23,6 +23,12 @@ test "a puzzle is found by its code after a power failure" {
   })
 }
 
+test "a puzzle without exactly one solution is refused" {
+  with_server(() => {
+    expect send("a", ".".repeat(81)).contains("more than one solution")
+  })
+}
+
 test "a shutdown doesn't wait for an idle solver" {
   with_server(() => {
     _ = send("a", samples.easy)

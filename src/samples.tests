@@ -1,3 +1,18 @@
 // Puzzles that the tests share.
+import ./grid { Grid }
+import ./puzzle { Puzzle }
 
 pub const easy = "53..7....6..195....98....6.8...6...34..8.3..17...2...6.6....28....419..5....8..79"
+
+pub const easy_solution =
+  "534678912672195348198342567859761423426853791713924856961537284287419635345286179"
+
+// No technique that a newspaper expects makes a start on this one.
+pub const fiendish =
+  "8..........36......7..9.2...5...7.......457.....1...3...1....68..85...1..9....4.."
+
+pub fn grid_of(text: Str) -> Grid { grid.parse(text) else panic("a sample has 81 squares") }
+
+pub fn puzzle_of(text: Str) -> Puzzle {
+  puzzle.check_printed(grid_of(text)) catch _ { panic("a sample has one solution") }
+}

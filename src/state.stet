@@ -13,7 +13,7 @@ pub const database = saved_state.Database<State>.new()
 pub State is saved_state.Stored {
   fn rules(before: State, after: State, edit tx: saved_state.Tx) {
     is_print_fixed = after.games.all_changes(before.games, (_, was, now) => match (was, now) {
-      (some(earlier), some(later)) => earlier.printed == later.printed
+      (some(earlier), some(later)) => earlier.puzzle == later.puzzle
       else => true
     })
 

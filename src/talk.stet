@@ -1,4 +1,5 @@
 // Handles one connection: it reads each line, saves what that changes, and then sends the reply.
+import cores
 import net
 import server/listener
 import server/rules
@@ -6,6 +7,7 @@ import ./codes
 import ./display
 import ./game { Game }
 import ./grid
+import ./puzzle
 import ./state { database }
 
 const max_line_size = 1_024
@@ -35,12 +37,14 @@ fn respond(line: Str) -> Text {
   if words is ["resume", ..] {
     game = database.state().game(codes.from_typed(words[1..]))
       else return "I have no game with that code."
-    return display.printed_grid(game.printed)
+    return display.printed_grid(game.puzzle.printed)
   }
 
   printed = grid.parse(line) else return "Type the 81 squares, or resume and a code."
+  outcome = cores.compute(() => puzzle.check_printed(printed)) catch flaw { return flaw.describe() }
+  checked = outcome else return "I was interrupted while checking that."
   code = codes.random()
-  database.change(rules.no_caller(), (state, _) => state.add_game(code, Game(printed)))
+  database.change(rules.no_caller(), (state, _) => state.add_game(code, Game(checked)))
   "resume {codes.with_hyphens(code)}"
 }
 
