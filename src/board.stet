@@ -1,6 +1,7 @@
 // What's known about a puzzle partway through: the digits that are placed, and the placements that
 // are still possible. A board never holds the solution.
-import ./grid { Digit, Grid, House, HouseKind, Index, Placement, Square }
+import arrays
+import ./grid { Digit, FullGrid, Grid, House, HouseKind, Index, Placement, Square }
 
 // Something that a solution provides exactly once: a digit for a square, or a place for a digit in
 // a house.
@@ -24,14 +25,46 @@ pub fn Need.way(self, at: Index) -> Placement {
 
 pub fn Need.ways(self) -> List<Placement> { List.filled_by(9, at => @way(at)) }
 
-pub type Board {
-  pub readonly digits: Grid = [none; 81],
-  possible: [[Bool; 9]; 81] = [[true; 9]; 81],
+pub type Board { pub readonly digits: Grid = [none; 81], possible: Possible = [[true; 9]; 81] }
+  // A placed digit rules out the other digits in its square, and itself in the squares that it
+  // sees.
+  claim every square in 0..81 {
+    every at in 0..9 {
+      if @digits[square] is some(digit) and digit != at + 1 { not @possible[square][at] }
+    }
+  }
+  claim every square in 0..81 {
+    every other in 0..81 {
+      if @digits[square] is some(digit) and grid.sees(square, other) {
+        not @possible[other][digit - 1]
+      }
+    }
+  }
+
+type Possible = [[Bool; 9]; 81]
+
+// A board admits a solution if nothing on it says otherwise.
+pub spec fn Board.admits(self, solution: FullGrid) -> Bool {
+  grid.solves(solution, @digits)
+    and every square in 0..81 { @possible[square][solution[square] - 1] }
 }
 
 pub fn Board.new(digits: Grid) -> Board {
+  claim result.digits == digits
+  claim every solution: FullGrid {
+    if grid.solves(solution, digits) { result.admits(solution) }
+  }
+
   var board = Board {}
   for square in 0..81 {
+    invariant every other in 0..81 {
+      board.digits[other] == if other < square { digits[other] } else { none }
+    }
+
+    invariant every solution: FullGrid {
+      if grid.solves(solution, digits) { board.admits(solution) }
+    }
+
     if digits[square] is some(digit) { board.place(Placement { square, digit }) }
   }
 
@@ -48,11 +81,84 @@ pub fn Board.has(self, placement: Placement) -> Bool {
 }
 
 pub fn Board.options(self, need: Need) -> List<Placement> {
+  claim every solution: FullGrid {
+    if @admits(solution) {
+      any option in result { option.is_in(solution) }
+    }
+  }
+
+  claim every option in result { @allows(option) }
+  claim every i in 0..result.size {
+    every j in 0..i { grid.clash(result[i], result[j]) }
+  }
+
   need.ways().filter(way => @allows(way))
+}
+
+pub fn Board.rule_out(edit self, placement: Placement) {
+  @possible[placement.square][placement.digit - 1] = false
+}
+
+pub fn Board.place(edit self, placement: Placement) {
+  claim every solution: FullGrid {
+    if (old self).allows(placement) and grid.solves(solution, @digits) {
+      grid.solves(solution, old @digits) and placement.is_in(solution)
+    }
+  }
+
+  claim every solution: FullGrid {
+    if (old self).admits(solution) and placement.is_in(solution) { @admits(solution) }
+  }
+
+  @digits[placement.square] = placement.digit
+  rule_out_rivals(edit @possible, placement)
+}
+
+fn rule_out_rivals(edit possible: Possible, placed: Placement) {
+  claim every square in 0..81 {
+    every at in 0..9 {
+      possible[square][at]
+        == ((old possible)[square][at]
+          and not grid.clash(placed, Placement { square, digit: at + 1 }))
+    }
+  }
+
+  for at in 0..9 {
+    if at + 1 != placed.digit { possible[placed.square][at] = false }
+  }
+
+  for square in 0..81 {
+    if grid.sees(placed.square, square) { possible[square][placed.digit - 1] = false }
+  }
+}
+
+// ## Unmet needs
+
+// There are 81 needs for the squares, and 81 for each kind of house.
+const need_count = 4 * 81
+
+fn nth_need(number: Int) -> Need {
+  require 0 <= number < need_count
+
+  if number < 81 { return :digit_for(number) }
+  :place_for(number % 9 + 1, House { kind: HouseKind.all[number / 81 - 1], index: number % 81 / 9 })
+}
+
+spec fn number_of(need: Need) -> Int {
+  match need {
+    :digit_for(square) => square
+    :place_for(digit, house) => (Int(house.kind) + 1) * 81 + house.index * 9 + digit - 1
+  }
+}
+
+pub spec fn Board.meets(self, need: Need) -> Bool {
+  any at in 0..9 { @allows(need.way(at)) and @has(need.way(at)) }
 }
 
 // Returns how many options a need has, or none if it's already met.
 pub fn Board.count_open_options(self, need: Need) -> Int? {
+  claim (result is none) == @meets(need)
+
   var count = 0
   for at in 0..9 {
     way = need.way(at)
@@ -64,21 +170,43 @@ pub fn Board.count_open_options(self, need: Need) -> Int? {
   count
 }
 
-pub fn Board.rule_out(edit self, placement: Placement) {
-  @possible[placement.square][placement.digit - 1] = false
+// Returns the unmet need with the fewest options. Looking at houses as well as squares is what
+// keeps a search short on a sparse grid with no solution.
+pub fn Board.tightest_need(self) -> Need? {
+  claim if result is none {
+    every need: Need { @meets(need) }
+  }
+
+  var tightest: Need? = none, fewest = 0
+  for number in 0..need_count {
+    invariant if tightest is none {
+      every earlier in 0..number { @meets(nth_need(earlier)) }
+    }
+
+    need = nth_need(number)
+    count = @count_open_options(need) else continue
+    if count <= 1 { return need }
+    if tightest is none or count < fewest {
+      tightest = need
+      fewest = count
+    }
+  }
+
+  prove every need: Need { nth_need(number_of(need)) == need }
+  tightest
 }
 
-pub fn Board.place(edit self, placement: Placement) {
-  @digits[placement.square] = placement.digit
-  @rule_out_rivals(placement, :digit_for(placement.square))
-  for kind in HouseKind.all {
-    @rule_out_rivals(placement, :place_for(placement.digit, grid.house_of(kind, placement.square)))
-  }
-}
+pub fn Board.finished(self) -> FullGrid {
+  proved require every need: Need { @meets(need) }
+  claim grid.solves(result, @digits)
+  claim every square in 0..81 { @digits[square] == result[square] }
 
-fn Board.rule_out_rivals(edit self, placement: Placement, need: Need) {
-  for at in 0..9 {
-    way = need.way(at)
-    if grid.clash(way, placement) { @rule_out(way) }
+  prove every square in 0..81 { @meets(:digit_for(square)) }
+  solution = arrays.map(@digits, digit => digit else panic("every need is met"))
+  prove every square in 0..81 { @allows(Placement { square, digit: solution[square] }) }
+  prove every house: House {
+    every digit: Digit { @meets(:place_for(digit, house)) }
   }
+
+  solution
 }

@@ -11,6 +11,8 @@ pub type FullGrid = [Digit; 81]
 
 pub data Placement { square: Square, digit: Digit }
 
+pub spec fn Placement.is_in(self, solution: FullGrid) -> Bool { solution[@square] == @digit }
+
 // ## Houses
 
 // A house is a row, a column or a box. Boxes are numbered in reading order too.
@@ -48,6 +50,32 @@ pub fn sees(a: Square, b: Square) -> Bool {
 // Returns whether two placements can't both be in a solution.
 pub fn clash(a: Placement, b: Placement) -> Bool {
   if a.digit == b.digit { sees(a.square, b.square) } else { a.square == b.square }
+}
+
+// The rule of sudoku: every house has every digit, and has it only once.
+pub spec fn is_solved(digits: FullGrid) -> Bool {
+  has_no_repeats(digits) and has_every_digit(digits)
+}
+
+pub spec fn has_no_repeats(digits: FullGrid) -> Bool {
+  every a in 0..81 {
+    every b in 0..81 {
+      if sees(a, b) { digits[a] != digits[b] }
+    }
+  }
+}
+
+pub spec fn has_every_digit(digits: FullGrid) -> Bool {
+  every house: House {
+    every digit: Digit {
+      any at in 0..9 { digits[house.square(at)] == digit }
+    }
+  }
+}
+
+pub spec fn solves(solution: FullGrid, digits: Grid) -> Bool {
+  is_solved(solution)
+    and every square in 0..81 { digits[square] is none or digits[square] == solution[square] }
 }
 
 // Returns another square that sees this placement and has the same digit.

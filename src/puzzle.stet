@@ -1,8 +1,7 @@
 // Printed digits that have exactly one solution. The solution is private to this module, which only
 // ever says whether a given digit is right.
-import arrays
 import server/store
-import ./board { Board, Need }
+import ./board { Board }
 import ./grid { Digit, FullGrid, Grid, Placement, Square }
 
 pub type Puzzle { pub readonly printed: Grid, solution: FullGrid }
@@ -22,6 +21,27 @@ pub fn Flaw.describe(self) -> Text {
 }
 
 pub fn check_printed(printed: Grid) -> Puzzle fails Flaw {
+  // **One solution.** A puzzle is accepted exactly when it has one solution, which is the one kept.
+  claim if succeeds {
+    result.printed == printed and grid.solves(result.solution, printed)
+  }
+
+  claim if succeeds {
+    every other: FullGrid {
+      if grid.solves(other, printed) { other == result.solution }
+    }
+  }
+
+  claim if fails :several_solutions {
+    any a: FullGrid {
+      any b: FullGrid {
+        a != b and grid.solves(a, printed) and grid.solves(b, printed)
+      }
+    }
+  } else if fails {
+    every other: FullGrid { not grid.solves(other, printed) }
+  }
+
   for square in 0..81 {
     digit = printed[square] else continue
     if grid.find_repeat(printed, Placement { square, digit }) is some(other) {
@@ -29,45 +49,50 @@ pub fn check_printed(printed: Grid) -> Puzzle fails Flaw {
     }
   }
 
-  var found = List<FullGrid>()
-  search(Board(printed), edit found)
-  match found {
-    [] => fail Flaw.no_solution
-    [solution] => Puzzle { printed, solution }
-    else => fail Flaw.several_solutions
+  match search(Board(printed)) {
+    :zero => fail Flaw.no_solution
+    :one(solution) => Puzzle { printed, solution }
+    :several(_, _) => fail Flaw.several_solutions
   }
 }
 
-// Adds the board's solutions to `found` by trial and error, and stops once there are two.
-fn search(board: Board, edit found: List<FullGrid>) {
-  need = tightest_need(board) else {
-    found.push(arrays.map(board.digits, digit => digit else panic("every need is met")))
-    return
+type Solutions = zero | one(FullGrid) | several(FullGrid, FullGrid)
+
+// Solves by trial and error, which hints never do.
+fn search(board: Board) -> Solutions {
+  claim match result {
+    :zero => every other: FullGrid { not board.admits(other) }
+    :one(solution) => grid.solves(solution, board.digits) and every other: FullGrid {
+      if board.admits(other) { other == solution }
+    }
+    :several(a, b) => a != b and grid.solves(a, board.digits) and grid.solves(b, board.digits)
   }
 
-  for option in board.options(need) {
+  need = board.tightest_need() else return :one(board.finished())
+  options = board.options(need)
+  var found: FullGrid? = none
+  for at, option in options {
+    invariant if found is some(first) {
+      grid.solves(first, board.digits) and any tried in options[..at] { tried.is_in(first) }
+    }
+
+    invariant every other: FullGrid {
+      if board.admits(other) and options[..at].any(tried => tried.is_in(other)) { found == other }
+    }
+
     var next = copy board
     next.place(option)
-    search(next, edit found)
-    if found.size >= 2 { return }
-  }
-}
 
-const all_needs: List<Need> = grid.houses(:row).flat_map(row => board.square_needs(row))
-  + grid.all_houses.flat_map(house => board.digit_needs(house))
-
-// Returns the unmet need with the fewest options. Looking at houses as well as squares is what
-// keeps the search short on a sparse grid with no solution.
-fn tightest_need(board: Board) -> Need? {
-  var tightest: Need? = none, fewest = 10
-  for need in all_needs {
-    count = board.count_open_options(need) else continue
-    if count <= 1 { return need }
-    if count < fewest {
-      tightest = need
-      fewest = count
+    // allow(may-not-terminate): each level fills one of the 81 squares.
+    match search(next) {
+      :zero => {}
+      :one(solution) => {
+        if found is some(first) { return :several(first, solution) }
+        found = solution
+      }
+      :several(a, b) => return :several(a, b)
     }
   }
 
-  tightest
+  if found is some(solution) { :one(solution) } else { :zero }
 }
