@@ -1,5 +1,24 @@
 // Lays out what the coach shows, for a plain terminal.
+import unicode/wrapping
 import ./grid { Grid }
+
+const width = 72
+
+// Wraps long lines, and ends each line as telnet expects.
+pub fn for_terminal(text: Str) -> Text {
+  var output = ""
+  for line in text.lines() {
+    if line.size <= width {
+      output.add("{line}\r\n")
+    } else {
+      for part in wrapping.at_spaces(line, F64(width), word => F64(word.size)) {
+        output.add("{part}\r\n")
+      }
+    }
+  }
+
+  output
+}
 
 pub fn printed_grid(printed: Grid) -> Text {
   draw(printed.map(square => if square is some(digit) { "[{digit}]" } else { " . " }))

@@ -1,5 +1,4 @@
 // The squares of a sudoku, and the digits in them.
-import arrays
 
 pub type Digit = Int where 1 <= it <= 9
 
@@ -91,6 +90,11 @@ pub fn find_repeat(digits: Grid, placement: Placement) -> Square? {
 
 pub fn name(square: Square) -> Text { "r{square / 9 + 1}c{square % 9 + 1}" }
 
+pub fn parse_digit(text: Str) -> Digit? {
+  [character] = text.bytes else return none
+  Digit.of(try character.to_digit(10))
+}
+
 // Reads digits in order, with `.`, `0` or `_` for an empty square. Spaces and bars are ignored.
 pub fn parse_squares(text: Str) -> List<Digit?>? {
   var squares = List<Digit?>()
@@ -104,11 +108,4 @@ pub fn parse_squares(text: Str) -> List<Digit?>? {
   }
 
   squares
-}
-
-pub fn parse(text: Str) -> Grid? {
-  squares = try parse_squares(text)
-  if squares.size != 81 { return none }
-  digits: Grid = arrays.filled_by(square => squares[square])
-  digits
 }

@@ -13,9 +13,28 @@ fn send(connection: Str, line: Str) -> Text {
   write_bytes(connection, "{line}\n", 10s).bytes().utf8_lossy()
 }
 
+// Starts the easy puzzle, and returns the line that resumes it.
+fn start_game(connection: Str) -> Text {
+  _ = send(connection, samples.easy)
+  (_, rest) = send(connection, "start").cut_text("type: ")
+  (rest else panic("the game didn't start")).lines()[0]
+}
+
+test "the coach greets, prompts and says goodbye" {
+  with_server(() => {
+    greeting = write_bytes("a", "", 1s).bytes()
+    expect greeting.starts_with("Good morning!") and greeting.ends_with("\r\nrow 1> ")
+    expect send("a", "53..7....\r") == "row 2> "
+    expect send("a", "oops").ends_with("row 2> ")
+    expect send("a", "NEW").ends_with("row 1> ")
+    goodbye = write_bytes("a", "quit\n", 5s)
+    expect goodbye.bytes() == "Goodbye.\r\n" and goodbye.is_closed()
+  })
+}
+
 test "a puzzle is found by its code after a power failure" {
   with_server(() => {
-    resume = send("before", samples.easy).trim()
+    resume = start_game("before")
     power_loss()
     start([])
     expect send("after", resume).contains("r1 | [5] [3]  .  |  .  [7]  .  |  .   .   .  |")
@@ -26,6 +45,7 @@ test "a puzzle is found by its code after a power failure" {
 test "a puzzle without exactly one solution is refused" {
   with_server(() => {
     expect send("a", ".".repeat(81)).contains("more than one solution")
+    expect send("a", "start").ends_with("exactly one solution.\r\ncheck> ")
   })
 }
 

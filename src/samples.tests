@@ -1,4 +1,5 @@
 // Puzzles that the tests share.
+import arrays
 import ./grid { Grid }
 import ./puzzle { Puzzle }
 
@@ -11,7 +12,10 @@ pub const easy_solution =
 pub const fiendish =
   "8..........36......7..9.2...5...7.......457.....1...3...1....68..85...1..9....4.."
 
-pub fn grid_of(text: Str) -> Grid { grid.parse(text) else panic("a sample has 81 squares") }
+pub fn grid_of(text: Str) -> Grid {
+  squares = grid.parse_squares(text) else panic("a sample has only digits and dots")
+  arrays.filled_by(square => squares[square])
+}
 
 pub fn puzzle_of(text: Str) -> Puzzle {
   puzzle.check_printed(grid_of(text)) catch _ { panic("a sample has one solution") }

@@ -6,8 +6,7 @@ import server/rules
 import ./codes
 import ./display
 import ./game { Game }
-import ./grid
-import ./puzzle
+import ./setup { Setup }
 import ./state { database }
 
 const max_line_size = 1_024
@@ -19,34 +18,93 @@ pub const options: listener.Options = listener.Options {
   files_per_connection: 0,
 }
 
+// A game itself is in the store, and a connection holds only its code.
+type Stage = setting_up(Setup) | playing(code: Text)
+
+fn Stage.prompt(self) -> Text {
+  match self {
+    :setting_up(rows) => rows.prompt()
+    :playing(_) => "play"
+  }
+}
+
 pub fn handle_connection(edit connection: listener.Connection) {
+  var stage = Stage.setting_up(Setup())
+  var reply = "Good morning! I'm your sudoku coach.\n{setup.instructions}"
   loop {
+    connection.send("{display.for_terminal(reply)}{stage.prompt()}> ")
     connection.mark_idle()  // A shutdown doesn't wait for a connection that is between requests.
-    line = connection.read_line(max_line_size).utf8_lossy()
-    reply = respond(line) catch failure {
-      Log.line("can't save a game: {failure}")
-      "I had trouble saving that."
+
+    // A person mistypes, so a bad line doesn't close the connection. The listener turns away
+    // browsers, and no line can reach a game without its code.
+    line = connection.read_line(max_line_size).utf8_lossy().lower_ascii()
+    words = line.words().list()
+    if words is ["quit"] {
+      return connection.send(display.for_terminal(farewell(stage)))
     }
 
-    connection.send("{reply}\n")
+    reply = respond(edit stage, words) catch failure {
+      Log.line("can't save a game: {failure}")
+      if failure.had_no_effect() {
+        "I couldn't save that, so nothing has changed. Please try again in a little while."
+      } else {
+        "I can't tell whether that was saved. Please check before you go on."
+      }
+    }
   }
 }
 
-fn respond(line: Str) -> Text {
-  words = line.words().list()
-  if words is ["resume", ..] {
-    game = database.state().game(codes.from_typed(words[1..]))
-      else return "I have no game with that code."
-    return display.printed_grid(game.puzzle.printed)
+fn respond(edit stage: Stage, words: [Str]) -> Text {
+  match words {
+    [] => ""
+    ["new"] => {
+      reply = "{way_back(stage)}{setup.instructions}"
+      stage = :setting_up(Setup())
+      reply
+    }
+    ["resume", ..] => resume(edit stage, codes.from_typed(words[1..]))
+    ["start"] => start(edit stage)
+    else => match edit stage {
+      :setting_up(rows) => set_up(edit rows, words)
+      :playing(_) => "The printed digits can't change during play."
+    }
   }
+}
 
-  printed = grid.parse(line) else return "Type the 81 squares, or resume and a code."
-  outcome = cores.compute(() => puzzle.check_printed(printed)) catch flaw { return flaw.describe() }
-  checked = outcome else return "I was interrupted while checking that."
+// Checking a puzzle is a search, so it runs where it can't hold up other solvers.
+fn set_up(edit rows: Setup, words: [Str]) -> Text {
+  outcome = cores.compute(() => {
+    var draft = copy rows
+    answer = draft.respond(words)
+    (draft, answer)
+  })
+
+  (changed, reply) = outcome else return "I was interrupted. Please type that again."
+  rows = changed
+  reply
+}
+
+fn start(edit stage: Stage) -> Text {
+  :setting_up(rows) = stage else return "This game has already started."
+  puzzle = rows.checked else return "First I need nine rows that have exactly one solution."
   code = codes.random()
-  database.change(rules.no_caller(), (state, _) => state.add_game(code, Game(checked)))
-  "resume {codes.with_hyphens(code)}"
+  database.change(rules.no_caller(), (state, _) => state.add_game(code, Game(puzzle)))
+  stage = :playing(code)
+  "{way_back(stage)}"
 }
+
+fn resume(edit stage: Stage, code: Str) -> Text {
+  game = database.state().game(code) else return "I have no game with that code."
+  stage = :playing(code)
+  "Welcome back.\n{display.printed_grid(game.puzzle.printed)}"
+}
+
+fn way_back(stage: Stage) -> Text {
+  :playing(code) = stage else return ""
+  "To come back to this game later, type: resume {codes.with_hyphens(code)}\n"
+}
+
+fn farewell(stage: Stage) -> Text { "{way_back(stage)}Goodbye." }
 
 pub fn send_goodbye(socket: net.Conn, reason: listener.EndReason) {
   message = match reason {

@@ -1,0 +1,82 @@
+// The first part of the dialogue, in which the solver types in the printed digits. It's the only
+// time that they can be corrected.
+import arrays
+import ./display
+import ./grid { Digit, Grid }
+import ./puzzle { Puzzle }
+
+pub const instructions = """
+  Type the printed digits a row at a time, with a dot for each empty square, like this: 53..7....
+
+    row 3 .98....6.   type a row again
+    show              see the rows so far
+    start             begin, once all nine rows are right
+    new               begin the rows again
+    resume CODE       go back to an earlier game
+    quit              hang up
+  """
+
+pub type Setup {
+  squares: List<Digit?> = [],
+  pub readonly checked: Puzzle? = none,  // the nine rows, if they have exactly one solution
+} where squares.size % 9 == 0 and squares.size <= 81
+
+pub fn Setup.new() -> Setup { Setup {} }
+
+fn Setup.row_count(self) -> Int { @squares.size / 9 }
+
+fn Setup.printed(self) -> Grid {
+  arrays.filled_by(square => if square < @squares.size { @squares[square] } else { none })
+}
+
+pub fn Setup.prompt(self) -> Text {
+  if @row_count() < 9 { "row {@row_count() + 1}" } else { "check" }
+}
+
+pub fn Setup.respond(edit self, words: [Str]) -> Text {
+  match words {
+    ["help" | "commands" | "?"] => instructions
+    ["show"] => display.printed_grid(@printed())
+    ["row", number, ..] => @retype_row(number, words[2..].join(""))
+    else => @add_squares(words.join(""))
+  }
+}
+
+fn Setup.add_squares(edit self, typed: Str) -> Text {
+  squares = grid.parse_squares(typed) else return "I didn't follow that. {instructions}"
+  if squares.size == 81 { return @set_squares(squares) }
+  if @row_count() == 9 { return "I have all nine rows. {how_to_correct}" }
+  if squares.size != 9 { return wrong_length(squares.size) }
+  @set_squares(@squares + squares)
+}
+
+fn Setup.retype_row(edit self, number: Str, typed: Str) -> Text {
+  row = grid.parse_digit(number) else return how_to_correct
+  squares = grid.parse_squares(typed) else return how_to_correct
+  if squares.size != 9 { return wrong_length(squares.size) }
+  if row == @row_count() + 1 { return @set_squares(@squares + squares) }
+  if row > @row_count() { return "Row {@row_count() + 1} comes first." }
+  @set_squares(@squares[..row * 9 - 9] + squares + @squares[row * 9..])
+}
+
+const how_to_correct = "To correct a row, type it again like this: row 3 .98....6."
+
+fn wrong_length(size: Int) -> Text {
+  "A row has nine squares, and that had {size}. Please try again."
+}
+
+fn Setup.set_squares(edit self, take squares: List<Digit?>) -> Text {
+  self = Setup { squares }
+  if @row_count() < 9 { return "" }
+
+  picture = display.printed_grid(@printed())
+  @checked = puzzle.check_printed(@printed()) catch flaw {
+    return "{picture}\n{flaw.describe()}\n{how_to_correct}"
+  }
+
+  """
+    {picture}
+    This puzzle has exactly one solution. If it matches your paper, type "start". The printed digits can't be changed after that.
+    {how_to_correct}
+    """
+}
