@@ -1,5 +1,6 @@
 // Lays out what the coach shows, for a plain terminal.
 import unicode/wrapping
+import ./game { Game, Move }
 import ./grid { Grid }
 
 const width = 72
@@ -24,6 +25,14 @@ pub fn printed_grid(printed: Grid) -> Text {
   draw(printed.map(square => if square is some(digit) { "[{digit}]" } else { " . " }))
 }
 
+pub fn game_grid(game: Game) -> Text {
+  draw(List.filled_by(81, square => match (game.puzzle.printed[square], game.writing(square)) {
+    (some(digit), _) => "[{digit}]"
+    (none, :pen(digit)) => " {digit} "
+    (none, :blank) => " . "
+  }))
+}
+
 // Each of the 81 squares is three characters wide.
 fn draw(squares: [Text]) -> Text {
   border = "   +-------------+-------------+-------------+"
@@ -35,4 +44,17 @@ fn draw(squares: [Text]) -> Text {
   }
 
   lines.join("\n")
+}
+
+pub fn move(made: Move) -> Text {
+  square = grid.name(made.square)
+  match made.writing {
+    :pen(digit) => "{digit} in {square}"
+    :blank => "{square} emptied"
+  }
+}
+
+pub fn moves(game: Game) -> Text {
+  if game.moves.is_empty() { return "You haven't made a move yet." }
+  List.filled_by(game.moves.size, at => "Move {at + 1}: {move(game.moves[at])}").join("\n")
 }

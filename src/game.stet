@@ -1,9 +1,63 @@
-// The coach's copy of one paper sudoku.
+// The coach's copy of one paper sudoku. It keeps the moves in order, mistakes included.
 import server/store
+import ./grid { Digit, Grid, Square }
 import ./puzzle { Puzzle }
 
-pub type Game { pub readonly puzzle: Puzzle }
+// Pencilling in every possibility and crossing each one out takes under 700 moves.
+pub const max_moves = 2_000
+
+// What the solver has written in a square.
+pub type Writing = blank | pen(Digit)
+
+// A move replaces whatever was written in its square.
+pub data Move { square: Square, writing: Writing }
+
+pub type Game { pub readonly puzzle: Puzzle, pub readonly moves: List<Move> = [] }
+  // **Printed digits.** They're never replaced, and nothing is ever written over one.
+  claim every method { @puzzle == old @puzzle }
+  claim every move in @moves { @puzzle.printed[move.square] is none }
 
 pub Game is store.Row
 
 pub fn Game.new(puzzle: Puzzle) -> Game { Game { puzzle } }
+
+pub fn Game.writing(self, square: Square) -> Writing {
+  latest = @moves.find_last_where(move => move.square == square) else return :blank
+  @moves[latest].writing
+}
+
+// The printed digits and those in pen, right or wrong.
+pub fn Game.digits(self) -> Grid {
+  claim every square in 0..81 {
+    @puzzle.printed[square] is none or result[square] == @puzzle.printed[square]
+  }
+
+  var digits = @puzzle.printed
+  for square in 0..81 {
+    if @writing(square) is :pen(digit) { digits[square] = digit }
+  }
+
+  digits
+}
+
+pub fn Game.is_solved(self) -> Bool {
+  digits = @digits()
+  every square in 0..81 {
+    digits[square] is some(digit) and @puzzle.is_right(square, digit)
+  }
+}
+
+pub type Refusal = printed(Square) | too_many_moves
+
+pub fn Game.play(edit self, move: Move) fails Refusal {
+  // A wrong digit is accepted like a right one, so trying digits gives nothing away.
+  claim succeeds == (@puzzle.printed[move.square] is none and old @moves.size < max_moves)
+  claim @moves == if succeeds { old @moves + [move] } else { old @moves }
+
+  if @puzzle.printed[move.square] is not none { fail Refusal.printed(move.square) }
+  if @moves.size >= max_moves { fail Refusal.too_many_moves }
+  @moves.push(move)
+}
+
+// Returns the move that was taken back.
+pub fn Game.undo(edit self) -> Move? { @moves.pop() }

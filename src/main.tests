@@ -1,5 +1,6 @@
 // These tests run the real main on a simulated network, disk and clock.
-import server/scenarios { checkpoint, power_loss, send_sigterm, start, write_bytes }
+import tasks
+import server/scenarios { checkpoint, power_loss, send_sigterm, set_disk_fault, start, write_bytes }
 import ./samples
 
 with scenarios
@@ -57,5 +58,50 @@ test "a shutdown doesn't wait for an idle solver" {
     expect since.exit_codes() == [0]
     elapsed_ms = checkpoint().at - since.at
     expect elapsed_ms < 1000
+  })
+}
+
+test "each solver has a game of their own" {
+  with_server(() => {
+    expect start_game("ann") != start_game("bo")
+    expect send("ann", "R1C3 4") == "Move 1: 4 in r1c3.\r\nplay> "
+    expect send("bo", "moves").starts_with("You haven't made a move yet.")
+  })
+}
+
+test "moves that are made in one game at once are all kept" {
+  with_server(() => {
+    resume = start_game("owner")
+    for i in 0..3 { _ = send("guest-{i}", resume) }
+
+    moves = ["r1c3 4", "r1c4 6", "r1c6 8"]
+    replies = simulate(only: [], () => tasks.map_index(3, i => send("guest-{i}", moves[i])))
+    expect replies.map(reply => copy reply[..6]).sorted() == ["Move 1", "Move 2", "Move 3"]
+    expect send("owner", "show").contains("r1 | [5] [3]  4  |  6  [7]  8  |")
+  })
+}
+
+test "whatever fails, a confirmed move is kept" {
+  with_server(() => {
+    resume = start_game("writer")
+    reply = simulate(() => send("writer", "r1c3 4"))
+
+    _ = send("reader", resume)
+    listing = send("reader", "moves")
+    was_saved = listing == "Move 1: 4 in r1c3\r\nplay> "
+    expect was_saved or listing.starts_with("You haven't made a move yet.")
+    if reply.starts_with("Move") { expect was_saved }
+    if reply.contains("nothing has changed") { expect not was_saved }
+  })
+}
+
+test "with a full disk, a move is refused and the grid can still be seen" {
+  with_server(() => {
+    _ = start_game("a")
+    set_disk_fault(:full)
+    expect send("a", "r1c3 4").contains("nothing has changed")
+    expect send("a", "show").contains("r1 | [5] [3]  .  |")
+    set_disk_fault(:ok)
+    expect send("a", "r1c3 4").starts_with("Move 1")
   })
 }

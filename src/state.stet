@@ -24,3 +24,5 @@ pub State is saved_state.Stored {
 pub fn State.game(self, code: Str) -> Game? { @games.get(code) }
 
 pub fn State.add_game(edit self, code: Str, game: Game) { @games.insert(code, game) }
+
+pub fn State.save_game(edit self, code: Str, game: Game) { @games.put(code, game) }

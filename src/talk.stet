@@ -3,7 +3,9 @@ import cores
 import net
 import server/listener
 import server/rules
+import ./coach
 import ./codes
+import ./commands
 import ./display
 import ./game { Game }
 import ./setup { Setup }
@@ -66,7 +68,7 @@ fn respond(edit stage: Stage, words: [Str]) -> Text {
     ["start"] => start(edit stage)
     else => match edit stage {
       :setting_up(rows) => set_up(edit rows, words)
-      :playing(_) => "The printed digits can't change during play."
+      :playing(code) => play(code, words)
     }
   }
 }
@@ -90,13 +92,24 @@ fn start(edit stage: Stage) -> Text {
   code = codes.random()
   database.change(rules.no_caller(), (state, _) => state.add_game(code, Game(puzzle)))
   stage = :playing(code)
-  "{way_back(stage)}"
+  "{way_back(stage)}{commands.summary}"
 }
 
 fn resume(edit stage: Stage, code: Str) -> Text {
   game = database.state().game(code) else return "I have no game with that code."
   stage = :playing(code)
-  "Welcome back.\n{display.printed_grid(game.puzzle.printed)}"
+  "Welcome back.\n{display.game_grid(game)}"
+}
+
+// Each line is one change to the store, so two connections can share a game.
+fn play(code: Str, words: [Str]) -> Text {
+  database.change(rules.no_caller(), (state, _) => {
+    saved = state.game(code) else panic("games are never removed")
+    var game = copy saved
+    reply = coach.respond(edit game, words)
+    if game != saved { state.save_game(code, game) }
+    reply
+  })
 }
 
 fn way_back(stage: Stage) -> Text {

@@ -1,0 +1,65 @@
+import ./game as games
+import ./samples
+
+type Solver { game: Game }
+
+fn Solver.new(printed: Str = samples.easy) -> Solver {
+  Solver { game: Game(samples.puzzle_of(printed)) }
+}
+
+fn Solver.say(edit self, line: Str) -> Text { respond(edit @game, line.words().list()) }
+
+// Writes the right digit in each empty square of the easy puzzle, and returns the last reply.
+fn Solver.finish(edit self) -> Text {
+  var reply = ""
+  for square in 0..81 {
+    if @game.digits()[square] is none {
+      reply = @say("{grid.name(square)} {Char(samples.easy_solution[square])}")
+    }
+  }
+
+  reply
+}
+
+// ## Moves
+
+test "a wrong digit gets the same answer as a right one" {
+  var solver = Solver()
+  digit = each(1, 2, 4)
+  expect solver.say("r1c3 {digit}") == "Move 1: {digit} in r1c3."
+  expect solver.say("show").contains("r1 | [5] [3]  {digit}  |")
+}
+
+test "a digit that visibly repeats is kept, with a warning" {
+  var solver = Solver()
+  expect solver.say("r1c3 7") == "Move 1: 7 in r1c3. Careful: r1c5 has the same digit."
+  expect solver.game.writing(2) == :pen(7)
+}
+
+test "a printed digit can't be touched" {
+  var solver = Solver()
+  expect solver.say(each("r1c1 4", "r1c1 5", "erase r1c1", "row 1 .3..7....")).contains("printed")
+  expect solver.game == Solver().game
+}
+
+test "undo brings back what a move replaced" {
+  var solver = Solver()
+  expect solver.say("undo") == "There's no move to take back."
+  for line in ["r1c3 1", "r1c3 2", "erase r1c3"] { _ = solver.say(line) }
+  expect solver.say("moves") == "Move 1: 1 in r1c3\nMove 2: 2 in r1c3\nMove 3: r1c3 emptied"
+  expect solver.say("undo") == "Took back move 3: r1c3 emptied."
+  expect solver.game.writing(2) == :pen(2)
+}
+
+test "only a grid that's all right is called complete" {
+  var solver = Solver()
+  _ = solver.say("r1c3 1")
+  expect solver.finish().contains("The grid is full, but")
+  expect solver.say("r1c3 4").contains("Well done")
+}
+
+test "a game stops taking moves at its quota" {
+  var solver = Solver()
+  for _ in 0..games.max_moves { expect solver.say("erase r1c3").starts_with("Move") }
+  expect solver.say("r1c3 4").contains("as many moves as I can keep")
+}

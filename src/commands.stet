@@ -1,0 +1,41 @@
+// What the solver can type during play.
+import ./grid { Digit, Square }
+
+pub const summary = """
+  Squares are named by row and column, so r4c5 is row 4, column 5.
+
+    r4c5 7            write a digit in pen
+    erase r4c5        empty a square
+    undo              take back the last move
+    show              see the grid
+    moves             see your moves in order
+    commands          see this list
+    new, quit         begin another puzzle, or hang up
+  """
+
+pub type Command = pen(Square, Digit) | erase(Square) | undo | show | moves | commands
+
+pub fn parse(words: [Str]) -> Command? {
+  match words {
+    ["undo"] => :undo
+    ["show"] => :show
+    ["moves"] => :moves
+    ["commands" | "?"] => :commands
+    ["erase", square] => :erase(try parse_square(square))
+    [square, digit] => :pen(try parse_square(square), try grid.parse_digit(digit))
+    else => none
+  }
+}
+
+fn parse_square(word: Str) -> Square? {
+  (row, column) = (try word.strip_prefix("r")).cut('c')
+  (try grid.parse_digit(row) - 1) * 9 + (try grid.parse_digit(try column) - 1)
+}
+
+test "every square is found by its name" {
+  square = each(0..81)
+  expect parse([grid.name(square), "7"]) == :pen(square, 7)
+}
+
+expect parse([each("r0c1", "r1c10", "r1", "c1r1", "r+1c1", "é"), "7"]) is none
+expect parse(["r1c1", each("0", "10", "x", "-1")]) is none
