@@ -23,6 +23,14 @@ const start_again = "To begin again, type \"new\"."
 fn run(edit game: Game, command: Command) -> Text {
   match command {
     :pen(square, digit) => write_digit(edit game, square, digit)
+    :pencil(square, marks) => {
+      if game.writing(square) is :pen(_) {
+        return "{grid.name(square)} has a digit in pen. Erase that first."
+      }
+
+      play(edit game, Move { square, writing: :pencil(marks) })
+    }
+    :cross(square, marks) => cross_out(edit game, square, marks)
     :erase(square) => play(edit game, Move { square, writing: :blank })
     :undo => {
       move = game.undo() else return "There's no move to take back."
@@ -52,4 +60,14 @@ fn write_digit(edit game: Game, square: Square, digit: Digit) -> Text {
   } else {
     reply
   }
+}
+
+fn cross_out(edit game: Game, square: Square, crossed: [Digit]) -> Text {
+  :pencil(marks) = game.writing(square) else return "{grid.name(square)} has no pencil marks."
+  if not crossed.all(mark => marks.has(mark)) {
+    return "The pencil marks in {grid.name(square)} are {display.digit_list(marks, "and")}."
+  }
+
+  left = marks.filter(mark => not crossed.has(mark))
+  play(edit game, Move { square, writing: if left.is_empty() { :blank } else { :pencil(left) } })
 }

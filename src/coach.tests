@@ -38,7 +38,8 @@ test "a digit that visibly repeats is kept, with a warning" {
 
 test "a printed digit can't be touched" {
   var solver = Solver()
-  expect solver.say(each("r1c1 4", "r1c1 5", "erase r1c1", "row 1 .3..7....")).contains("printed")
+  expect solver.say(each("r1c1 4", "r1c1 5", "erase r1c1", "pencil r1c1 12", "row 1 .3..7...."))
+    .contains("printed")
   expect solver.game == Solver().game
 }
 
@@ -62,4 +63,22 @@ test "a game stops taking moves at its quota" {
   var solver = Solver()
   for _ in 0..games.max_moves { expect solver.say("erase r1c3").starts_with("Move") }
   expect solver.say("r1c3 4").contains("as many moves as I can keep")
+}
+
+// ## Pencil marks
+
+test "pencil marks are shown, and crossed out one by one" {
+  var solver = Solver()
+  expect solver.say("pencil r1c3 4 1 2") == "Move 1: 1, 2 or 4 pencilled in r1c3."
+  expect solver.say("cross r1c3 9") == "The pencil marks in r1c3 are 1, 2 and 4."
+  expect solver.say("cross r1c3 4") == "Move 2: 1 or 2 pencilled in r1c3."
+  expect solver.say("show").ends_with("* Pencil marks: r1c3(1,2)")
+  expect solver.say("cross r1c3 12") == "Move 3: r1c3 emptied."
+  expect solver.say("cross r1c3 1") == "r1c3 has no pencil marks."
+}
+
+test "pen replaces pencil, and pencil doesn't replace pen" {
+  var solver = Solver()
+  for line in ["pencil r1c3 14", "r1c3 4", "pencil r1c3 12"] { _ = solver.say(line) }
+  expect solver.game.writing(2) == :pen(4)
 }

@@ -5,15 +5,25 @@ pub const summary = """
   Squares are named by row and column, so r4c5 is row 4, column 5.
 
     r4c5 7            write a digit in pen
+    pencil r4c5 137   pencil in all of a square's possible digits
+    cross r4c5 3      cross out a pencil mark
     erase r4c5        empty a square
     undo              take back the last move
-    show              see the grid
+    show              see the grid and your pencil marks
     moves             see your moves in order
     commands          see this list
     new, quit         begin another puzzle, or hang up
   """
 
-pub type Command = pen(Square, Digit) | erase(Square) | undo | show | moves | commands
+pub type Command =
+  | pen(Square, Digit)
+  | pencil(Square, List<Digit>)
+  | cross(Square, List<Digit>)
+  | erase(Square)
+  | undo
+  | show
+  | moves
+  | commands
 
 pub fn parse(words: [Str]) -> Command? {
   match words {
@@ -22,6 +32,8 @@ pub fn parse(words: [Str]) -> Command? {
     ["moves"] => :moves
     ["commands" | "?"] => :commands
     ["erase", square] => :erase(try parse_square(square))
+    ["pencil", square, _, ..] => :pencil(try parse_square(square), try parse_marks(words[2..]))
+    ["cross", square, _, ..] => :cross(try parse_square(square), try parse_marks(words[2..]))
     [square, digit] => :pen(try parse_square(square), try grid.parse_digit(digit))
     else => none
   }
@@ -31,6 +43,18 @@ fn parse_square(word: Str) -> Square? {
   (row, column) = (try word.strip_prefix("r")).cut('c')
   (try grid.parse_digit(row) - 1) * 9 + (try grid.parse_digit(try column) - 1)
 }
+
+fn parse_marks(words: [Str]) -> List<Digit>? {
+  var marks = List<Digit>()
+  for mark in try grid.parse_squares(words.join("").replace(",", "")) {
+    marks.push_unique(try mark)
+  }
+
+  if marks.is_empty() { none } else { marks.sorted() }
+}
+
+expect parse(["pencil", "r1c2", "71,", "3", "1"]) == :pencil(1, [1, 3, 7])
+expect parse(["cross", "r1c2", each("0", "1x", ",")]) is none
 
 test "every square is found by its name" {
   square = each(0..81)

@@ -1,7 +1,7 @@
 // Lays out what the coach shows, for a plain terminal.
 import unicode/wrapping
 import ./game { Game, Move }
-import ./grid { Grid }
+import ./grid { Digit, Grid, Square }
 
 const width = 72
 
@@ -26,11 +26,25 @@ pub fn printed_grid(printed: Grid) -> Text {
 }
 
 pub fn game_grid(game: Game) -> Text {
-  draw(List.filled_by(81, square => match (game.puzzle.printed[square], game.writing(square)) {
+  squares = List.filled_by(81, square => match (game.puzzle.printed[square], game.writing(square)) {
     (some(digit), _) => "[{digit}]"
     (none, :pen(digit)) => " {digit} "
+    (none, :pencil(_)) => " * "
     (none, :blank) => " . "
-  }))
+  })
+
+  var marks = List<Text>()
+  for square in 0..81 {
+    if game.writing(square) is :pencil(digits) { marks.push(square_with(square, digits)) }
+  }
+
+  var text = draw(squares)
+  if not marks.is_empty() { text.add("\n* Pencil marks: {marks.join(" ")}") }
+  text
+}
+
+fn square_with(square: Square, digits: [Digit]) -> Text {
+  "{grid.name(square)}({digits.map(digit => "{digit}").join(",")})"
 }
 
 // Each of the 81 squares is three characters wide.
@@ -50,6 +64,7 @@ pub fn move(made: Move) -> Text {
   square = grid.name(made.square)
   match made.writing {
     :pen(digit) => "{digit} in {square}"
+    :pencil(digits) => "{digit_list(digits, "or")} pencilled in {square}"
     :blank => "{square} emptied"
   }
 }
@@ -57,4 +72,14 @@ pub fn move(made: Move) -> Text {
 pub fn moves(game: Game) -> Text {
   if game.moves.is_empty() { return "You haven't made a move yet." }
   List.filled_by(game.moves.size, at => "Move {at + 1}: {move(game.moves[at])}").join("\n")
+}
+
+// Joins items as in "a, b and c".
+pub fn list(items: [Text], conjunction: Str) -> Text {
+  if items.size < 2 { return items.join("") }
+  "{items[..items.size - 1].join(", ")} {conjunction} {items[items.size - 1]}"
+}
+
+pub fn digit_list(digits: [Digit], conjunction: Str) -> Text {
+  list(digits.map(digit => "{digit}"), conjunction)
 }

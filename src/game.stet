@@ -6,8 +6,9 @@ import ./puzzle { Puzzle }
 // Pencilling in every possibility and crossing each one out takes under 700 moves.
 pub const max_moves = 2_000
 
-// What the solver has written in a square.
-pub type Writing = blank | pen(Digit)
+// What the solver has written in a square. Pencil marks are all the digits that they still think
+// possible there.
+pub type Writing = blank | pen(Digit) | pencil(List<Digit>)
 
 // A move replaces whatever was written in its square.
 pub data Move { square: Square, writing: Writing }
