@@ -3,14 +3,28 @@ import ./commands { Command }
 import ./display
 import ./game { Game, Move }
 import ./grid { Digit, Placement, Square }
+import ./hints
+import ./techniques { Step }
 
-pub fn respond(edit game: Game, words: [Str]) -> Text {
+// How much of a hint has been told. Telling the last level ends the hint.
+pub type Level = area | technique
+
+pub type Mode = play | hint(Step, Level)
+
+pub fn Mode.prompt(self) -> Text {
+  match self {
+    :play => "play"
+    :hint(_, _) => "hint"
+  }
+}
+
+pub fn respond(edit game: Game, edit mode: Mode, words: [Str]) -> Text {
   if words is ["row", ..] {
     return "The printed digits can't change during play. {start_again}"
   }
 
   command = commands.parse(words) else return "I didn't follow that. Type \"commands\" for a list."
-  run(edit game, command) catch refusal {
+  run(edit game, edit mode, command) catch refusal {
     match refusal {
       :printed(square) => "{grid.name(square)} is printed, so it can't be changed."
       :too_many_moves => "This game has as many moves as I can keep. {start_again}"
@@ -20,8 +34,16 @@ pub fn respond(edit game: Game, words: [Str]) -> Text {
 
 const start_again = "To begin again, type \"new\"."
 
-fn run(edit game: Game, command: Command) -> Text {
-  match command {
+fn run(edit game: Game, edit mode: Mode, command: Command) -> Text {
+  // **A little at a time.** The reasoning is only told to a solver who has heard the technique and
+  // asks for more, and the technique only to one who has heard the area.
+  claim if hints.reasoning called { command is :more and old mode is :hint(_, :technique) }
+  claim if mode is :hint(step, :technique) {
+    mode == old mode or (command is :more and old mode == :hint(step, :area))
+  }
+
+  move_count = game.moves.size
+  reply = match command {
     :pen(square, digit) => write_digit(edit game, square, digit)
     :pencil(square, marks) => {
       if game.writing(square) is :pen(_) {
@@ -38,9 +60,20 @@ fn run(edit game: Game, command: Command) -> Text {
     }
     :show => display.game_grid(game)
     :moves => display.moves(game)
+    :hint => begin_hint(game, edit mode)
+    :more => continue_hint(game, edit mode)
+    :back => {
+      mode = :play
+      "Over to you."
+    }
     :commands => commands.summary
   }
+
+  if game.moves.size != move_count { mode = :play }
+  reply
 }
+
+// ## Moves
 
 fn play(edit game: Game, move: Move) -> Text {
   game.play(move)
@@ -71,3 +104,46 @@ fn cross_out(edit game: Game, square: Square, crossed: [Digit]) -> Text {
   left = marks.filter(mark => not crossed.has(mark))
   play(edit game, Move { square, writing: if left.is_empty() { :blank } else { :pencil(left) } })
 }
+
+// ## Hints
+
+fn begin_hint(game: Game, edit mode: Mode) -> Text {
+  mode = :play
+  if game.is_solved() {
+    return "The puzzle is complete, so there's nothing left to hint at."
+  }
+
+  caution = if game.has_wrong_digit() {
+    "A digit that you've written is wrong, and my hints treat any such square as empty.\n"
+  } else {
+    ""
+  }
+
+  step = techniques.gentlest_step(game.trusted_board())
+    else return "{caution}None of the techniques that I know applies here, and I won't guess."
+  mode = :hint(step, :area)
+  "{caution}{hints.area(step.deduction.area)}\n{offer("the technique")}"
+}
+
+fn continue_hint(game: Game, edit mode: Mode) -> Text {
+  :hint(step, level) = copy mode else return "There's no hint under way. Type \"hint\" for one."
+  board = game.trusted_board()
+  if techniques.gentlest_step(board) != step {
+    return "{changed_elsewhere}\n{begin_hint(game, edit mode)}"
+  }
+
+  match level {
+    :area => {
+      mode = :hint(step, :technique)
+      "{hints.technique(step.technique)}\n{offer("the full reasoning and its answer")}"
+    }
+    :technique => {
+      mode = :play
+      hints.reasoning(board, step)
+    }
+  }
+}
+
+const changed_elsewhere = "The game has been changed from another connection, so I'll look again."
+
+fn offer(next: Str) -> Text { "Type \"more\" for {next}, or \"back\" to carry on." }

@@ -1,13 +1,13 @@
 import ./game as games
 import ./samples
 
-type Solver { game: Game }
+type Solver { game: Game, mode: Mode = :play }
 
 fn Solver.new(printed: Str = samples.easy) -> Solver {
   Solver { game: Game(samples.puzzle_of(printed)) }
 }
 
-fn Solver.say(edit self, line: Str) -> Text { respond(edit @game, line.words().list()) }
+fn Solver.say(edit self, line: Str) -> Text { respond(edit @game, edit @mode, line.words().list()) }
 
 // Writes the right digit in each empty square of the easy puzzle, and returns the last reply.
 fn Solver.finish(edit self) -> Text {
@@ -81,4 +81,60 @@ test "pen replaces pencil, and pencil doesn't replace pen" {
   var solver = Solver()
   for line in ["pencil r1c3 14", "r1c3 4", "pencil r1c3 12"] { _ = solver.say(line) }
   expect solver.game.writing(2) == :pen(4)
+}
+
+// ## Hints
+
+fn Solver.whole_hint(edit self) -> List<Text> { ["hint", "more", "more"].map(line => @say(line)) }
+
+fn has_digit(text: Str) -> Bool { text.bytes.any(byte => byte.is_digit()) }
+
+test "a hint names an area, then a technique, and only then a digit, which it doesn't write" {
+  var solver = Solver()
+  levels = solver.whole_hint()
+  expect levels[0].starts_with("Look at the top-middle box.") and not has_digit(levels[0])
+  expect levels[1].starts_with("Try cross-hatching.") and not has_digit(levels[1])
+  expect levels[2].ends_with("So r1c6 is 8.")
+  expect solver == Solver()
+}
+
+test "asking for help again and again doesn't go deeper" {
+  var solver = Solver()
+  for _ in 0..4 {
+    expect solver.say("help").starts_with("Look at the top-middle box.")
+  }
+}
+
+test "a move or going back ends a hint" {
+  var solver = Solver()
+  for line in ["r5c5 5", "hint", "more"] { _ = solver.say(line) }
+  _ = solver.say(each("back", "r1c3 4", "pencil r1c3 4", "erase r5c5", "undo"))
+  expect solver.say("more").starts_with("There's no hint under way.")
+}
+
+test "a look at the grid or a slip of the finger doesn't end a hint" {
+  var solver = Solver()
+  for line in ["hint", "show", "moer", "r1c1 4"] { _ = solver.say(line) }
+  expect solver.say("more").starts_with("Try cross-hatching.")
+}
+
+test "a hint is the same whatever wrong digits and pencil marks there are" (slips: List<Move>) {
+  var solver = Solver()
+  for slip in slips {
+    if samples.easy[slip.square] != '.' { continue }
+    if slip.writing == :pen(Int(samples.easy_solution[slip.square] - '0')) { continue }
+    solver.game.play(slip)
+  }
+
+  var careful = Solver()
+  (told, expected) = (solver.whole_hint(), careful.whole_hint())
+  expect told[0].ends_with(expected[0]) and not has_digit(told[0])
+  expect told[1..] == expected[1..]
+}
+
+test "a hint warns of a wrong digit" {
+  var solver = Solver()
+  digit = each(1, 4)
+  _ = solver.say("r1c3 {digit}")
+  expect solver.say("hint").contains("is wrong") == (digit != 4)
 }

@@ -11,6 +11,7 @@ pub const summary = """
     undo              take back the last move
     show              see the grid and your pencil marks
     moves             see your moves in order
+    help, hint        get a hint, a little at a time
     commands          see this list
     new, quit         begin another puzzle, or hang up
   """
@@ -23,6 +24,9 @@ pub type Command =
   | undo
   | show
   | moves
+  | hint
+  | more
+  | back
   | commands
 
 pub fn parse(words: [Str]) -> Command? {
@@ -30,6 +34,9 @@ pub fn parse(words: [Str]) -> Command? {
     ["undo"] => :undo
     ["show"] => :show
     ["moves"] => :moves
+    ["help" | "hint"] => :hint
+    ["more"] => :more
+    ["back"] => :back
     ["commands" | "?"] => :commands
     ["erase", square] => :erase(try parse_square(square))
     ["pencil", square, _, ..] => :pencil(try parse_square(square), try parse_marks(words[2..]))

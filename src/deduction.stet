@@ -31,6 +31,7 @@ pub fn Deduction.follows_from(self, board: Board) -> Bool {
 
 // Returns whether each need can be given an option, with no clash among those or with `chosen`.
 fn can_meet(board: Board, needs: [Need], chosen: [Placement]) -> Bool {
+  claim terminates
   claim every solution: FullGrid {
     if board.admits(solution) and chosen.all(placement => placement.is_in(solution)) { result }
   }

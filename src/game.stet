@@ -1,5 +1,6 @@
 // The coach's copy of one paper sudoku. It keeps the moves in order, mistakes included.
 import server/store
+import ./board { Board }
 import ./grid { Digit, Grid, Square }
 import ./puzzle { Puzzle }
 
@@ -47,6 +48,23 @@ pub fn Game.is_solved(self) -> Bool {
     digits[square] is some(digit) and @puzzle.is_right(square, digit)
   }
 }
+
+pub fn Game.has_wrong_digit(self) -> Bool { @digits() != @right_digits() }
+
+pub fn Game.right_digits(self) -> Grid {
+  var digits = @digits()
+  for square in 0..81 {
+    if digits[square] is some(digit) and not @puzzle.is_right(square, digit) {
+      digits[square] = none
+    }
+  }
+
+  digits
+}
+
+// What a hint may build on. Wrong digits are left out. So are all pencil marks, since even those
+// that are right may be guesses.
+pub fn Game.trusted_board(self) -> Board { Board(@right_digits()) }
 
 pub type Refusal = printed(Square) | too_many_moves
 

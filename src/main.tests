@@ -105,3 +105,15 @@ test "with a full disk, a move is refused and the grid can still be seen" {
     expect send("a", "r1c3 4").starts_with("Move 1")
   })
 }
+
+test "a hint begins again if another connection has made its move" {
+  with_server(() => {
+    _ = send("b", start_game("a"))
+    for line in ["hint", "more"] { expect send("a", line).ends_with("hint> ") }
+    expect send("b", "more").starts_with("There's no hint under way.")
+    _ = send("b", "r1c6 8")
+
+    reply = send("a", "more")
+    expect reply.contains("Look at") and not reply.bytes.any(byte => byte.is_digit())
+  })
+}

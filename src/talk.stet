@@ -3,7 +3,7 @@ import cores
 import net
 import server/listener
 import server/rules
-import ./coach
+import ./coach { Mode }
 import ./codes
 import ./commands
 import ./display
@@ -20,13 +20,14 @@ pub const options: listener.Options = listener.Options {
   files_per_connection: 0,
 }
 
-// A game itself is in the store, and a connection holds only its code.
-type Stage = setting_up(Setup) | playing(code: Text)
+// A game itself is in the store, and a connection holds only its code and its place in the
+// dialogue.
+type Stage = setting_up(Setup) | playing(code: Text, mode: Mode)
 
 fn Stage.prompt(self) -> Text {
   match self {
     :setting_up(rows) => rows.prompt()
-    :playing(_) => "play"
+    :playing(_, mode) => mode.prompt()
   }
 }
 
@@ -68,7 +69,7 @@ fn respond(edit stage: Stage, words: [Str]) -> Text {
     ["start"] => start(edit stage)
     else => match edit stage {
       :setting_up(rows) => set_up(edit rows, words)
-      :playing(code) => play(code, words)
+      :playing(code, mode) => play(code, edit mode, words)
     }
   }
 }
@@ -91,29 +92,32 @@ fn start(edit stage: Stage) -> Text {
   puzzle = rows.checked else return "First I need nine rows that have exactly one solution."
   code = codes.random()
   database.change(rules.no_caller(), (state, _) => state.add_game(code, Game(puzzle)))
-  stage = :playing(code)
+  stage = :playing(code, :play)
   "{way_back(stage)}{commands.summary}"
 }
 
 fn resume(edit stage: Stage, code: Str) -> Text {
   game = database.state().game(code) else return "I have no game with that code."
-  stage = :playing(code)
+  stage = :playing(code, :play)
   "Welcome back.\n{display.game_grid(game)}"
 }
 
 // Each line is one change to the store, so two connections can share a game.
-fn play(code: Str, words: [Str]) -> Text {
-  database.change(rules.no_caller(), (state, _) => {
+fn play(code: Str, edit mode: Mode, words: [Str]) -> Text {
+  (reply, next_mode) = database.change(rules.no_caller(), (state, _) => {
     saved = state.game(code) else panic("games are never removed")
-    var game = copy saved
-    reply = coach.respond(edit game, words)
+    var game = copy saved, draft_mode = copy mode
+    answer = coach.respond(edit game, edit draft_mode, words)
     if game != saved { state.save_game(code, game) }
-    reply
+    (answer, draft_mode)
   })
+
+  mode = next_mode
+  reply
 }
 
 fn way_back(stage: Stage) -> Text {
-  :playing(code) = stage else return ""
+  :playing(code, _) = stage else return ""
   "To come back to this game later, type: resume {codes.with_hyphens(code)}\n"
 }
 
