@@ -61,7 +61,7 @@ fn run(edit game: Game, edit mode: Mode, command: Command) -> Text {
     :show => display.game_grid(game)
     :moves => display.moves(game)
     :hint => begin_hint(game, edit mode)
-    :more => continue_hint(game, edit mode)
+    :more => continue_hint(edit game, edit mode)
     :back => {
       mode = :play
       "Over to you."
@@ -125,7 +125,7 @@ fn begin_hint(game: Game, edit mode: Mode) -> Text {
   "{caution}{hints.area(step.deduction.area)}\n{offer("the technique")}"
 }
 
-fn continue_hint(game: Game, edit mode: Mode) -> Text {
+fn continue_hint(edit game: Game, edit mode: Mode) -> Text {
   :hint(step, level) = copy mode else return "There's no hint under way. Type \"hint\" for one."
   board = game.trusted_board()
   if techniques.gentlest_step(board) != step {
@@ -139,6 +139,7 @@ fn continue_hint(game: Game, edit mode: Mode) -> Text {
     }
     :technique => {
       mode = :play
+      if step.deduction.conclusion is :rule_out(placements) { game.remember_ruled_out(placements) }
       hints.reasoning(board, step)
     }
   }

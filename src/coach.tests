@@ -138,3 +138,30 @@ test "a hint warns of a wrong digit" {
   _ = solver.say("r1c3 {digit}")
   expect solver.say("hint").contains("is wrong") == (digit != 4)
 }
+
+// Takes the rest of a hint, and writes the digit if it ends by giving one.
+fn Solver.follow_hint(edit self) {
+  expect not has_digit(@say("more"))
+  reasoning = @say("more")
+  ending = reasoning.lines().last() else panic("there's no reasoning")
+  if ending.trim_suffix(".").words().list() is ["So", square, "is", digit] {
+    _ = @say("{square} {digit}")
+  }
+}
+
+test "what a hint rules out is remembered only once it has been explained" {
+  var solver = Solver(samples.moderate)
+  loop {
+    _ = solver.say("hint")
+    if solver.mode is :hint(step, _) and step.technique is :pointing { break }
+    solver.follow_hint()
+  }
+
+  first = copy solver.mode
+  for line in ["more", "back", "hint"] { _ = solver.say(line) }
+  expect solver.mode == first and not solver.say("show").contains("Ruled out")
+
+  solver.follow_hint()
+  _ = solver.say("hint")
+  expect solver.mode != first and solver.say("show").contains("Ruled out by hints: r")
+}

@@ -6,8 +6,9 @@ import ./grid { FullGrid, House, Placement }
 pub type Conclusion = place(Placement) | rule_out(List<Placement>)
 
 pub data Deduction {
-  area: House,           // where to start looking
-  premises: List<Need>,  // the needs whose few options force the conclusion
+  area: House,               // where to start looking
+  premises: List<Need>,      // the needs whose few options force the conclusion
+  used_up: List<Need> = [],  // other needs that are met however the premises are
   conclusion: Conclusion,
 }
 
@@ -46,6 +47,8 @@ fn can_meet(board: Board, needs: [Need], chosen: [Placement]) -> Bool {
     }
 
     if chosen.any(placement => grid.clash(placement, option)) { continue }
+
+    // allow(deep-input): there's one level for each premise, and no technique has over four.
     if can_meet(board, needs[1..], chosen + [option]) { return true }
   }
 

@@ -33,13 +33,19 @@ pub fn game_grid(game: Game) -> Text {
     (none, :blank) => " . "
   })
 
-  var marks = List<Text>()
+  filled = game.digits()
+  var marks = List<Text>(), ruled_out = List<Text>()
   for square in 0..81 {
     if game.writing(square) is :pencil(digits) { marks.push(square_with(square, digits)) }
+    excluded = game.ruled_out.filter(each => each.square == square).map(each => each.digit)
+    if filled[square] is none and not excluded.is_empty() {
+      ruled_out.push(square_with(square, excluded.sorted()))
+    }
   }
 
   var text = draw(squares)
   if not marks.is_empty() { text.add("\n* Pencil marks: {marks.join(" ")}") }
+  if not ruled_out.is_empty() { text.add("\nRuled out by hints: {ruled_out.join(" ")}") }
   text
 }
 

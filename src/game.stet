@@ -1,7 +1,7 @@
 // The coach's copy of one paper sudoku. It keeps the moves in order, mistakes included.
 import server/store
 import ./board { Board }
-import ./grid { Digit, Grid, Square }
+import ./grid { Digit, Grid, Placement, Square }
 import ./puzzle { Puzzle }
 
 // Pencilling in every possibility and crossing each one out takes under 700 moves.
@@ -14,7 +14,11 @@ pub type Writing = blank | pen(Digit) | pencil(List<Digit>)
 // A move replaces whatever was written in its square.
 pub data Move { square: Square, writing: Writing }
 
-pub type Game { pub readonly puzzle: Puzzle, pub readonly moves: List<Move> = [] }
+pub type Game {
+  pub readonly puzzle: Puzzle,
+  pub readonly moves: List<Move> = [],
+  pub readonly ruled_out: List<Placement> = [],  // by hints that were told in full
+}
   // **Printed digits.** They're never replaced, and nothing is ever written over one.
   claim every method { @puzzle == old @puzzle }
   claim every move in @moves { @puzzle.printed[move.square] is none }
@@ -64,7 +68,13 @@ pub fn Game.right_digits(self) -> Grid {
 
 // What a hint may build on. Wrong digits are left out. So are all pencil marks, since even those
 // that are right may be guesses.
-pub fn Game.trusted_board(self) -> Board { Board(@right_digits()) }
+pub fn Game.trusted_board(self) -> Board {
+  var board = Board(@right_digits())
+  for placement in @ruled_out { board.rule_out(placement) }
+  board
+}
+
+pub fn Game.remember_ruled_out(edit self, placements: [Placement]) { @ruled_out.extend(placements) }
 
 pub type Refusal = printed(Square) | too_many_moves
 

@@ -34,6 +34,16 @@ pub fn technique(kind: Technique) -> Str {
     :only_place_in_line =>
       "Look for a hidden single: a digit that fits only one square of the line."
     :only_digit => "Look for a naked single: a square where only one digit fits."
+    :pointing => "Try pointing. Some digit's places in the box all lie in one line."
+    :claiming => "Try claiming. Some digit's places in the line all lie in one box."
+    :naked_pair => "Look for a naked pair: two squares that allow only the same two digits."
+    :hidden_pair => "Look for a hidden pair: two digits that fit only the same two squares."
+    :naked_triple => "Look for a naked triple: three squares with only three digits between them."
+    :hidden_triple => "Look for a hidden triple: three digits with only three squares between them."
+    :x_wing => "Look for an X-wing. In this line and another, some digit is held to the same two crossing lines."
+    :swordfish => "Look for a swordfish. In this line and two others, some digit is held to the same three crossing lines."
+    :naked_quad => "Look for a naked quad: four squares with only four digits between them."
+    :hidden_quad => "Look for a hidden quad: four digits with only four squares between them."
   }
 }
 
@@ -41,12 +51,40 @@ pub fn technique(kind: Technique) -> Str {
 
 pub fn reasoning(board: Board, step: Step) -> Text {
   var lines = step.deduction.premises.flat_map(need => premise(board, need))
+  if argument(step) is some(sentence) { lines.push(sentence) }
   lines.push(match step.deduction.conclusion {
     :place(placement) => "So {grid.name(placement.square)} is {placement.digit}."
     :rule_out(placements) => "So you can rule out {placement_list(placements)}."
   })
 
   lines.join("\n")
+}
+
+// Says how the premises lead to the conclusion. A single speaks for itself.
+fn argument(step: Step) -> Text? {
+  used_up = step.deduction.used_up
+  digits = used_up.filter_map(need => if need is :place_for(digit, _) { some(digit) } else { none })
+  places =
+    display.list(used_up.sorted_by(need => need.way(0).square).map(need => place_name(need)), "and")
+  match step.technique {
+    :last_square | :cross_hatching | :only_place_in_line | :only_digit => none
+    :pointing | :claiming =>
+      "Whichever it is, it's in {places}, which can have only one {digits[0]}."
+    :naked_pair | :naked_triple | :naked_quad => {
+      taken = display.digit_list(digits.sorted(), "and")
+      "Between them, those squares use up the {taken} of {house_name(step.deduction.area)}."
+    }
+    :hidden_pair | :hidden_triple | :hidden_quad =>
+      "Between them, those digits fill {places}, and leave no room for any other."
+    :x_wing | :swordfish => "Between them, those lines use up the {digits[0]}s of {places}."
+  }
+}
+
+fn place_name(need: Need) -> Text {
+  match need {
+    :digit_for(square) => grid.name(square)
+    :place_for(_, house) => house_name(house)
+  }
 }
 
 // Says which options a need has left, and why it has lost each of the others.

@@ -20,3 +20,7 @@ pub fn grid_of(text: Str) -> Grid {
 pub fn puzzle_of(text: Str) -> Puzzle {
   puzzle.check_printed(grid_of(text)) catch _ { panic("a sample has one solution") }
 }
+
+// Singles alone get stuck on this one.
+pub const moderate =
+  "4.....8.5.3..........7......2.....6.....8.4......1.......6.3.7.5..2.....1.4......"

@@ -1,10 +1,24 @@
 // The techniques that the coach knows, and how to spot each one.
 import ./board { Board, Need, digit_needs, square_needs }
 import ./deduction { Deduction }
-import ./grid { FullGrid, House }
+import ./grid { Digit, FullGrid, House, HouseKind, Placement }
 
 // These are in order, easiest first.
-pub type Technique = last_square | cross_hatching | only_place_in_line | only_digit
+pub type Technique =
+  | last_square
+  | cross_hatching
+  | only_place_in_line
+  | only_digit
+  | pointing
+  | claiming
+  | naked_pair
+  | hidden_pair
+  | naked_triple
+  | hidden_triple
+  | x_wing
+  | swordfish
+  | naked_quad
+  | hidden_quad
 
 pub data Step { technique: Technique, deduction: Deduction }
 
@@ -40,6 +54,16 @@ fn find(board: Board, technique: Technique) -> Deduction? {
     :cross_hatching => first_in(boxes, box => single(board, box, digit_needs(box)))
     :only_place_in_line => first_in(lines, line => single(board, line, digit_needs(line)))
     :only_digit => first_in(boxes, box => single(board, box, square_needs(box)))
+    :pointing => confined(board, boxes, :row) else confined(board, boxes, :column)
+    :claiming => confined(board, lines, :box)
+    :naked_pair => naked_set(board, 2)
+    :hidden_pair => hidden_set(board, 2)
+    :naked_triple => naked_set(board, 3)
+    :hidden_triple => hidden_set(board, 3)
+    :x_wing => fish(board, 2, :row, :column) else fish(board, 2, :column, :row)
+    :swordfish => fish(board, 3, :row, :column) else fish(board, 3, :column, :row)
+    :naked_quad => naked_set(board, 4)
+    :hidden_quad => hidden_set(board, 4)
   }
 }
 
@@ -61,4 +85,86 @@ fn last_square(board: Board, house: House) -> Deduction? {
 fn single(board: Board, area: House, needs: [Need]) -> Deduction? {
   need = try needs.first_where(need => board.count_open_options(need) == 1)
   Deduction { area, premises: [need], conclusion: :place(board.options(need)[0]) }
+}
+
+// ## Locked sets
+//
+// These techniques are all one argument. If the options of n needs lie within n other needs, then
+// meeting the first ones uses up the others, whose remaining options can be ruled out.
+
+fn confined(board: Board, houses: [House], within: HouseKind) -> Deduction? {
+  first_in(houses, house => {
+    locked_set(board, 1, reaches(board, house, digit_needs(house), way => place_in(within, way)))
+  })
+}
+
+fn naked_set(board: Board, size: Int) -> Deduction? {
+  first_in(grid.all_houses, house => {
+    locked_set(
+      board,
+      size,
+      reaches(board, house, square_needs(house), way => place_in(house.kind, way)),
+    )
+  })
+}
+
+fn hidden_set(board: Board, size: Int) -> Deduction? {
+  first_in(grid.all_houses, house => {
+    locked_set(
+      board,
+      size,
+      reaches(board, house, digit_needs(house), way => :digit_for(way.square)),
+    )
+  })
+}
+
+const all_digits: List<Digit> = [1, 2, 3, 4, 5, 6, 7, 8, 9]
+
+fn fish(board: Board, size: Int, along: HouseKind, across: HouseKind) -> Deduction? {
+  first_in(all_digits, digit => {
+    in_each_line = grid.houses(along).flat_map(line => {
+      reaches(board, line, [:place_for(digit, line)], way => place_in(across, way))
+    })
+
+    locked_set(board, size, in_each_line)
+  })
+}
+
+fn place_in(kind: HouseKind, placement: Placement) -> Need {
+  :place_for(placement.digit, grid.house_of(kind, placement.square))
+}
+
+// An unmet need of a house, and the other need that each of its options would meet.
+data Reach { area: House, need: Need, others: List<Need> }
+
+fn reaches(board: Board, area: House, needs: [Need], other: fn(Placement) -> Need) -> List<Reach> {
+  unmet = needs.filter(need => board.count_open_options(need) is not none)
+  unmet.map(need => Reach { area, need, others: board.options(need).map(other) })
+}
+
+// Tries each way of adding needs from `rest` to those chosen, until there are `size` of them.
+fn locked_set(board: Board, size: Int, rest: [Reach], chosen: [Reach] = []) -> Deduction? {
+  claim terminates
+
+  var used_up = List<Need>()
+  for reach in chosen {
+    for other in reach.others { used_up.push_unique(other) }
+  }
+
+  if used_up.size > size { return none }
+  if chosen.size == size { return rule_out_leftovers(board, chosen, used_up) }
+  for at, next in rest {
+    // allow(deep-input): it goes `size` levels deep.
+    if locked_set(board, size, rest[at + 1..], chosen + [next]) is some(found) { return found }
+  }
+
+  none
+}
+
+fn rule_out_leftovers(board: Board, chosen: [Reach], used_up: [Need]) -> Deduction? {
+  premises = chosen.map(reach => reach.need)
+  locked = premises.flat_map(need => board.options(need))
+  leftovers = used_up.flat_map(need => board.options(need)).filter(option => not locked.has(option))
+  if leftovers.is_empty() { return none }
+  Deduction { area: chosen[0].area, premises, used_up, conclusion: :rule_out(leftovers) }
 }

@@ -7,6 +7,7 @@ pub data Sheet { marks: List<List<Int>> }
 fn squares_where(holds: fn(Int) -> Bool) -> List<Int> { List.filled_by(81, at => at).filter(holds) }
 
 const digits: List<Int> = [1, 2, 3, 4, 5, 6, 7, 8, 9]
+const positions: List<Int> = [0, 1, 2, 3, 4, 5, 6, 7, 8]
 const rows: List<List<Int>> = List.filled_by(9, row => squares_where(at => at / 9 == row))
 const columns: List<List<Int>> = List.filled_by(9, column => squares_where(at => at % 9 == column))
 
@@ -23,6 +24,16 @@ pub fn Sheet.applies(self, technique: Technique) -> Bool {
     :cross_hatching => @has_only_place(boxes)
     :only_place_in_line => @has_only_place(lines)
     :only_digit => @marks.any(marks => marks.size == 1)
+    :pointing => @has_confined_digit(boxes, lines)
+    :claiming => @has_confined_digit(lines, boxes)
+    :naked_pair => @has_naked_set(2)
+    :hidden_pair => @has_hidden_set(2)
+    :naked_triple => @has_naked_set(3)
+    :hidden_triple => @has_hidden_set(3)
+    :x_wing => @has_fish(2, rows) or @has_fish(2, columns)
+    :swordfish => @has_fish(3, rows) or @has_fish(3, columns)
+    :naked_quad => @has_naked_set(4)
+    :hidden_quad => @has_hidden_set(4)
   }
 }
 
@@ -32,4 +43,56 @@ fn Sheet.places(self, house: [Int], digit: Int) -> List<Int> {
 
 fn Sheet.has_only_place(self, among: [List<Int>]) -> Bool {
   among.any(house => digits.any(digit => @places(house, digit).size == 1))
+}
+
+fn Sheet.has_confined_digit(self, sources: [List<Int>], targets: [List<Int>]) -> Bool {
+  sources.any(source => digits.any(digit => {
+    places = @places(source, digit)
+    places.size > 0 and targets.any(target => {
+      places.all(at => target.has(at)) and @places(target, digit).size > places.size
+    })
+  }))
+}
+
+// For each size, every way to choose that many of the nine positions.
+const choices: List<List<List<Int>>> = List.filled_by(5, size => {
+  subsets = List.filled_by(512, bits => positions.filter(at => ((bits >> at) & 1) == 1))
+  subsets.filter(subset => subset.size == size)
+})
+
+// Some squares of a house have only as many digits between them, and another square has one too.
+fn Sheet.has_naked_set(self, size: Int) -> Bool {
+  houses.any(house => choices[size].any(choice => {
+    if choice.any(at => @marks[house[at]].is_empty()) { return false }
+    shared = digits.filter(digit => choice.any(at => @marks[house[at]].has(digit)))
+    shared.size == size and any at in 0..9 {
+      not choice.has(at) and shared.any(digit => @marks[house[at]].has(digit))
+    }
+  }))
+}
+
+// Some digits have only as many squares of a house between them, which have other marks too.
+fn Sheet.has_hidden_set(self, size: Int) -> Bool {
+  houses.any(house => {
+    places = digits.map(digit => @places(house, digit))
+    choices[size].any(choice => {
+      if choice.any(at => places[at].is_empty()) { return false }
+      squares = house.filter(square => choice.any(at => places[at].has(square)))
+      squares.size == size and squares.any(at => @marks[at].any(digit => not choice.has(digit - 1)))
+    })
+  })
+}
+
+// A digit's places in some lines lie in only as many crossing lines, where another line has it too.
+fn Sheet.has_fish(self, size: Int, along: [List<Int>]) -> Bool {
+  digits.any(digit => {
+    spots = along.map(line => positions.filter(at => @marks[line[at]].has(digit)))
+    choices[size].any(choice => {
+      if choice.any(line => spots[line].is_empty()) { return false }
+      crossing = positions.filter(at => choice.any(line => spots[line].has(at)))
+      crossing.size == size and any line in 0..9 {
+        not choice.has(line) and spots[line].any(at => crossing.has(at))
+      }
+    })
+  })
 }
