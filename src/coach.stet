@@ -135,7 +135,7 @@ fn continue_hint(edit game: Game, edit mode: Mode) -> Text {
   match level {
     :area => {
       mode = :hint(step, :technique)
-      "{hints.technique(step.technique)}\n{offer("the full reasoning and its answer")}"
+      "{hints.technique(step.technique)}\n{offer("the answer and why")}"
     }
     :technique => {
       mode = :play

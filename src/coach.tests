@@ -1,5 +1,6 @@
 import ./game as games
 import ./samples
+import ./textbook
 
 type Solver { game: Game, mode: Mode = :play }
 
@@ -139,14 +140,16 @@ test "a hint warns of a wrong digit" {
   expect solver.say("hint").contains("is wrong") == (digit != 4)
 }
 
-// Takes the rest of a hint, and writes the digit if it ends by giving one.
-fn Solver.follow_hint(edit self) {
+// Takes the rest of a hint, and writes the digit if it ends by giving one. Returns the reasoning.
+fn Solver.follow_hint(edit self) -> Text {
   expect not has_digit(@say("more"))
   reasoning = @say("more")
   ending = reasoning.lines().last() else panic("there's no reasoning")
   if ending.trim_suffix(".").words().list() is ["So", square, "is", digit] {
     _ = @say("{square} {digit}")
   }
+
+  reasoning
 }
 
 test "what a hint rules out is remembered only once it has been explained" {
@@ -154,14 +157,68 @@ test "what a hint rules out is remembered only once it has been explained" {
   loop {
     _ = solver.say("hint")
     if solver.mode is :hint(step, _) and step.technique is :pointing { break }
-    solver.follow_hint()
+    _ = solver.follow_hint()
   }
 
   first = copy solver.mode
   for line in ["more", "back", "hint"] { _ = solver.say(line) }
   expect solver.mode == first and not solver.say("show").contains("Ruled out")
 
-  solver.follow_hint()
+  _ = solver.follow_hint()
   _ = solver.say("hint")
   expect solver.mode != first and solver.say("show").contains("Ruled out by hints: r")
+}
+
+test "hints alone solve hard puzzles, and no easier technique ever applies" {
+  var solver = Solver(each(samples.hard))
+  while not solver.game.is_solved() {
+    expect not has_digit(solver.say("hint"))
+    :hint(step, _) = copy solver.mode else panic("the coach is stuck")
+    sheet = textbook.sheet_of(solver.game.trusted_board())
+    expect techniques.Technique.all.find_where(each => sheet.applies(each)) == Int(step.technique)
+    _ = solver.follow_hint()
+  }
+
+  expect solver.say("hint").starts_with("The puzzle is complete")
+}
+
+test "the coach says so when it would have to guess" {
+  var solver = Solver(samples.fiendish)
+  expect solver.say("hint").ends_with("I won't guess.") and solver.mode is :play
+}
+
+// Returns the reasoning of the first hint that uses a technique, in the first hard puzzle.
+fn first_reasoning(technique: techniques.Technique) -> Text {
+  var solver = Solver(samples.hard[0])
+  loop {
+    _ = solver.say("hint")
+    :hint(step, _) = copy solver.mode else panic("the technique never came up")
+    reasoning = solver.follow_hint()
+    if step.technique == technique { return reasoning }
+  }
+}
+
+test "each kind of reasoning ends with its argument" {
+  expect first_reasoning(:claiming).ends_with("""
+    Whichever it is, it's in the middle-left box, which can have only one 6.
+    So you can rule out 6 in r4c2 and r6c1.
+    """)
+  expect first_reasoning(:naked_pair).ends_with("""
+    Between them, those squares use up the 2 and 3 of the ninth row.
+    So you can rule out 3 in r9c1, r9c2 and r9c8.
+    """)
+  expect first_reasoning(:hidden_pair).ends_with("""
+    Between them, those digits fill r1c1 and r1c7, and leave no room for any other.
+    So you can rule out 1 in r1c1; 6 in r1c1 and r1c7.
+    """)
+  expect first_reasoning(:x_wing).ends_with("""
+    Between them, those lines use up the 3s of the sixth column and the ninth column.
+    So you can rule out 3 in r1c9, r7c6 and r7c9.
+    """)
+  expect first_reasoning(:xy_wing).ends_with("""
+    If r7c9 is 2, then r7c6 is 1.
+    If r7c9 is 7, then r2c9 is 1.
+    Either way, that digit is shut out of any square that shares a line or a box with both.
+    So you can rule out 1 in r2c6.
+    """)
 }

@@ -41,6 +41,7 @@ pub fn technique(kind: Technique) -> Str {
     :naked_triple => "Look for a naked triple: three squares with only three digits between them."
     :hidden_triple => "Look for a hidden triple: three digits with only three squares between them."
     :x_wing => "Look for an X-wing. In this line and another, some digit is held to the same two crossing lines."
+    :xy_wing => "Look for an XY-wing. A square here allows just two digits, and each would force the same third digit into another square."
     :swordfish => "Look for a swordfish. In this line and two others, some digit is held to the same three crossing lines."
     :naked_quad => "Look for a naked quad: four squares with only four digits between them."
     :hidden_quad => "Look for a hidden quad: four digits with only four squares between them."
@@ -51,9 +52,9 @@ pub fn technique(kind: Technique) -> Str {
 
 pub fn reasoning(board: Board, step: Step) -> Text {
   var lines = step.deduction.premises.flat_map(need => premise(board, need))
-  if argument(step) is some(sentence) { lines.push(sentence) }
+  if argument(board, step) is some(sentence) { lines.push(sentence) }
   lines.push(match step.deduction.conclusion {
-    :place(placement) => "So {grid.name(placement.square)} is {placement.digit}."
+    :place(placement) => "So {statement(placement)}."
     :rule_out(placements) => "So you can rule out {placement_list(placements)}."
   })
 
@@ -61,7 +62,7 @@ pub fn reasoning(board: Board, step: Step) -> Text {
 }
 
 // Says how the premises lead to the conclusion. A single speaks for itself.
-fn argument(step: Step) -> Text? {
+fn argument(board: Board, step: Step) -> Text? {
   used_up = step.deduction.used_up
   digits = used_up.filter_map(need => if need is :place_for(digit, _) { some(digit) } else { none })
   places =
@@ -77,8 +78,23 @@ fn argument(step: Step) -> Text? {
     :hidden_pair | :hidden_triple | :hidden_quad =>
       "Between them, those digits fill {places}, and leave no room for any other."
     :x_wing | :swordfish => "Between them, those lines use up the {digits[0]}s of {places}."
+    :xy_wing => wing_argument(board, step.deduction.premises)
   }
 }
+
+fn wing_argument(board: Board, premises: [Need]) -> Text {
+  pivot = board.options(premises[0])
+  var text = ""
+  for at, supposed in pivot {
+    forced = board.options(premises[at + 1]).first_where(option => option.digit != supposed.digit)
+      else panic("a wing has two options")
+    text.add("If {statement(supposed)}, then {statement(forced)}.\n")
+  }
+
+  "{text}Either way, that digit is shut out of any square that shares a line or a box with both."
+}
+
+fn statement(placement: Placement) -> Text { "{grid.name(placement.square)} is {placement.digit}" }
 
 fn place_name(need: Need) -> Text {
   match need {

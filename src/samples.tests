@@ -24,3 +24,10 @@ pub fn puzzle_of(text: Str) -> Puzzle {
 // Singles alone get stuck on this one.
 pub const moderate =
   "4.....8.5.3..........7......2.....6.....8.4......1.......6.3.7.5..2.....1.4......"
+
+// Between them, these call for every technique but the hidden quad.
+pub const hard: List<Text> = [
+  ".7..2..4.2..34........9...84....8.29..32..5....9...81.54............416....56....",
+  "591.....4...4....6.....3.9..3.5...7.....7...82.8...6....2...9..7..1.....9.6.8...5",
+  "....5....5.1...2........94.3.97..5...4..8....1.63....49..4.....2....1.39....326.7",
+]

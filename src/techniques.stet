@@ -1,7 +1,7 @@
 // The techniques that the coach knows, and how to spot each one.
 import ./board { Board, Need, digit_needs, square_needs }
 import ./deduction { Deduction }
-import ./grid { Digit, FullGrid, House, HouseKind, Placement }
+import ./grid { Digit, FullGrid, House, HouseKind, Placement, Square }
 
 // These are in order, easiest first.
 pub type Technique =
@@ -16,6 +16,7 @@ pub type Technique =
   | naked_triple
   | hidden_triple
   | x_wing
+  | xy_wing
   | swordfish
   | naked_quad
   | hidden_quad
@@ -61,6 +62,7 @@ fn find(board: Board, technique: Technique) -> Deduction? {
     :naked_triple => naked_set(board, 3)
     :hidden_triple => hidden_set(board, 3)
     :x_wing => fish(board, 2, :row, :column) else fish(board, 2, :column, :row)
+    :xy_wing => xy_wing(board)
     :swordfish => fish(board, 3, :row, :column) else fish(board, 3, :column, :row)
     :naked_quad => naked_set(board, 4)
     :hidden_quad => hidden_set(board, 4)
@@ -167,4 +169,49 @@ fn rule_out_leftovers(board: Board, chosen: [Reach], used_up: [Need]) -> Deducti
   leftovers = used_up.flat_map(need => board.options(need)).filter(option => not locked.has(option))
   if leftovers.is_empty() { return none }
   Deduction { area: chosen[0].area, premises, used_up, conclusion: :rule_out(leftovers) }
+}
+
+// ## XY-wings
+
+// A square that has just two possible digits.
+data Pair { square: Square, digits: List<Digit> }
+
+fn xy_wing(board: Board) -> Deduction? {
+  var pairs = List<Pair>()
+  for square in 0..81 {
+    digits = board.options(:digit_for(square)).map(option => option.digit)
+    if digits.size == 2 { pairs.push(Pair { square, digits }) }
+  }
+
+  first_in(pairs, pivot => {
+    first_in(forced_by(pivot.square, pivot.digits[0], pairs), left => {
+      first_in(forced_by(pivot.square, pivot.digits[1], pairs), right => {
+        rule_out_between(board, pivot.square, left, right)
+      })
+    })
+  })
+}
+
+// Returns what nearby pairs would have to be if a square had this digit.
+fn forced_by(square: Square, digit: Digit, pairs: [Pair]) -> List<Placement> {
+  affected = pairs.filter(pair => grid.sees(pair.square, square) and pair.digits.has(digit))
+  affected.map(pair => {
+    other = if pair.digits[0] == digit { pair.digits[1] } else { pair.digits[0] }
+    Placement { square: pair.square, digit: other }
+  })
+}
+
+// One of `left` and `right` is true, whichever digit the pivot has.
+fn rule_out_between(board: Board, pivot: Square, left: Placement, right: Placement) -> Deduction? {
+  if left.digit != right.digit { return none }
+  anywhere = List.filled_by(81, square => Placement { square, digit: left.digit })
+  between = anywhere.filter(
+    each => board.allows(each) and grid.clash(each, left) and grid.clash(each, right)
+  )
+  if between.is_empty() { return none }
+  Deduction {
+    area: grid.house_of(:box, pivot),
+    premises: [:digit_for(pivot), :digit_for(left.square), :digit_for(right.square)],
+    conclusion: :rule_out(between),
+  }
 }

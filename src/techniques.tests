@@ -1,20 +1,7 @@
 import random
 import ./grid { Placement }
 import ./samples
-import ./textbook { Sheet }
-
-fn sheet_of(board: Board) -> Sheet {
-  var marks = List.filled(81, List<Int>())
-  for square in 0..81 {
-    for digit in 1..=9 {
-      if board.digits[square] is none and board.allows(Placement { square, digit }) {
-        marks[square].push(digit)
-      }
-    }
-  }
-
-  Sheet { marks }
-}
+import ./textbook { sheet_of }
 
 // Empties some squares of a solved grid, and rules out some wrong placements. Most such boards have
 // many solutions.

@@ -1,8 +1,23 @@
-// Each technique as a book would define it. This is slow, and shares no code with the coach.
+// Each technique as a book would define it. This is slow, and shares no logic with the coach.
+import ./board { Board }
+import ./grid { Placement }
 import ./techniques { Technique }
 
 // The possible digits of each square. A square that's filled has none.
 pub data Sheet { marks: List<List<Int>> }
+
+pub fn sheet_of(board: Board) -> Sheet {
+  var marks = List.filled(81, List<Int>())
+  for square in 0..81 {
+    for digit in 1..=9 {
+      if board.digits[square] is none and board.allows(Placement { square, digit }) {
+        marks[square].push(digit)
+      }
+    }
+  }
+
+  Sheet { marks }
+}
 
 fn squares_where(holds: fn(Int) -> Bool) -> List<Int> { List.filled_by(81, at => at).filter(holds) }
 
@@ -31,6 +46,7 @@ pub fn Sheet.applies(self, technique: Technique) -> Bool {
     :naked_triple => @has_naked_set(3)
     :hidden_triple => @has_hidden_set(3)
     :x_wing => @has_fish(2, rows) or @has_fish(2, columns)
+    :xy_wing => @has_xy_wing()
     :swordfish => @has_fish(3, rows) or @has_fish(3, columns)
     :naked_quad => @has_naked_set(4)
     :hidden_quad => @has_hidden_set(4)
@@ -96,3 +112,25 @@ fn Sheet.has_fish(self, size: Int, along: [List<Int>]) -> Bool {
     })
   })
 }
+
+fn are_neighbors(a: Int, b: Int) -> Bool {
+  a != b and houses.any(house => house.has(a) and house.has(b))
+}
+
+// A square marked xy has neighbors marked xz and yz, and a neighbor of both of those has z.
+fn Sheet.has_xy_wing(self) -> Bool {
+  for pivot, marks in @marks {
+    [x, y] = marks else continue
+    for z in digits.filter(digit => digit != x and digit != y) {
+      lefts = squares_where(at => @is_marked(at, x, z) and are_neighbors(at, pivot))
+      rights = squares_where(at => @is_marked(at, y, z) and are_neighbors(at, pivot))
+      targets =
+        squares_where(at => @marks[at].has(z) and lefts.any(left => are_neighbors(at, left)))
+      if targets.any(at => rights.any(right => are_neighbors(at, right))) { return true }
+    }
+  }
+
+  false
+}
+
+fn Sheet.is_marked(self, at: Int, a: Int, b: Int) -> Bool { @marks[at] == [min(a, b), max(a, b)] }
