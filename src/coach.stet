@@ -4,17 +4,19 @@ import ./display
 import ./game { Game, Move }
 import ./grid { Digit, Placement, Square }
 import ./hints
+import ./rescue { Rescue }
 import ./techniques { Step }
 
 // How much of a hint has been told. Telling the last level ends the hint.
 pub type Level = area | technique
 
-pub type Mode = play | hint(Step, Level)
+pub type Mode = play | hint(Step, Level) | rescue(Rescue)
 
 pub fn Mode.prompt(self) -> Text {
   match self {
     :play => "play"
     :hint(_, _) => "hint"
+    :rescue(_) => "rescue"
   }
 }
 
@@ -32,6 +34,7 @@ pub fn respond(edit game: Game, edit mode: Mode, words: [Str]) -> Text {
   }
 }
 
+const changed_elsewhere = "The game has been changed from another connection, so I'll look again."
 const start_again = "To begin again, type \"new\"."
 
 fn run(edit game: Game, edit mode: Mode, command: Command) -> Text {
@@ -62,6 +65,8 @@ fn run(edit game: Game, edit mode: Mode, command: Command) -> Text {
     :moves => display.moves(game)
     :hint => begin_hint(game, edit mode)
     :more => continue_hint(edit game, edit mode)
+    :rescue => begin_rescue(game, edit mode)
+    :mend => mend(edit game, edit mode)
     :back => {
       mode = :play
       "Over to you."
@@ -114,7 +119,8 @@ fn begin_hint(game: Game, edit mode: Mode) -> Text {
   }
 
   caution = if game.has_wrong_digit() {
-    "A digit that you've written is wrong, and my hints treat any such square as empty.\n"
+    "A digit that you've written is wrong, and \"rescue\" will find it. "
+      + "My hints treat any such square as empty.\n"
   } else {
     ""
   }
@@ -145,6 +151,24 @@ fn continue_hint(edit game: Game, edit mode: Mode) -> Text {
   }
 }
 
-const changed_elsewhere = "The game has been changed from another connection, so I'll look again."
-
 fn offer(next: Str) -> Text { "Type \"more\" for {next}, or \"back\" to carry on." }
+
+// ## Rescues
+
+fn begin_rescue(game: Game, edit mode: Mode) -> Text {
+  mode = :play
+  plan = rescue.plan(game) else return "There's no mistake in anything that you have written."
+  mode = :rescue(plan)
+  "{plan.describe()}\nType \"mend\" to empty the wrong squares, or \"back\" to leave them."
+}
+
+fn mend(edit game: Game, edit mode: Mode) -> Text {
+  :rescue(plan) = mode else return "There's no rescue under way. Type \"rescue\" for one."
+  if rescue.plan(game) != plan {
+    return "{changed_elsewhere}\n{begin_rescue(game, edit mode)}"
+  }
+
+  game.erase_mistakes()
+  mode = :play
+  "{display.game_grid(game)}\nEverything that's left is right."
+}

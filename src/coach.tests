@@ -222,3 +222,20 @@ test "each kind of reasoning ends with its argument" {
     So you can rule out 1 in r2c6.
     """)
 }
+
+// ## Rescues
+
+test "a rescue changes nothing until it's told to mend, and then empties only the wrong squares" {
+  var solver = Solver()
+  for line in ["r1c3 1", "r1c4 6", "pencil r1c6 24", "pencil r1c7 19"] { _ = solver.say(line) }
+
+  before = copy solver
+  expect solver.say("rescue").starts_with("You first went wrong at move 1, in r1c3.")
+  _ = solver.say("back")
+  expect solver.say("mend").starts_with("There's no rescue under way.") and solver == before
+
+  _ = solver.say("rescue")
+  expect solver.say("mend").contains("r1 | [5] [3]  .  |  6  [7]  .  |  *   .   .  |")
+  expect solver.say("rescue").starts_with("There's no mistake")
+  expect solver.finish().contains("Well done")
+}

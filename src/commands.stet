@@ -12,6 +12,7 @@ pub const summary = """
     show              see the grid and your pencil marks
     moves             see your moves in order
     help, hint        get a hint, a little at a time
+    rescue            find where you first went wrong
     commands          see this list
     new, quit         begin another puzzle, or hang up
   """
@@ -26,6 +27,8 @@ pub type Command =
   | moves
   | hint
   | more
+  | rescue
+  | mend
   | back
   | commands
 
@@ -36,6 +39,8 @@ pub fn parse(words: [Str]) -> Command? {
     ["moves"] => :moves
     ["help" | "hint"] => :hint
     ["more"] => :more
+    ["rescue"] => :rescue
+    ["mend"] => :mend
     ["back"] => :back
     ["commands" | "?"] => :commands
     ["erase", square] => :erase(try parse_square(square))

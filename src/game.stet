@@ -27,8 +27,12 @@ pub Game is store.Row
 
 pub fn Game.new(puzzle: Puzzle) -> Game { Game { puzzle } }
 
+pub fn Game.latest_move(self, square: Square) -> Size? {
+  @moves.find_last_where(move => move.square == square)
+}
+
 pub fn Game.writing(self, square: Square) -> Writing {
-  latest = @moves.find_last_where(move => move.square == square) else return :blank
+  latest = @latest_move(square) else return :blank
   @moves[latest].writing
 }
 
@@ -90,3 +94,24 @@ pub fn Game.play(edit self, move: Move) fails Refusal {
 
 // Returns the move that was taken back.
 pub fn Game.undo(edit self) -> Move? { @moves.pop() }
+
+// ## Mistakes
+
+pub fn Game.is_mistake(self, move: Move) -> Bool {
+  match move.writing {
+    :blank => false
+    :pen(digit) => not @puzzle.is_right(move.square, digit)
+    :pencil(marks) => not marks.any(mark => @puzzle.is_right(move.square, mark))
+  }
+}
+
+pub fn Game.is_wrong(self, square: Square) -> Bool {
+  @is_mistake(Move { square, writing: @writing(square) })
+}
+
+// These moves are let past the quota, so that a rescue always works.
+pub fn Game.erase_mistakes(edit self) {
+  for square in 0..81 {
+    if @is_wrong(square) { @moves.push(Move { square, writing: :blank }) }
+  }
+}

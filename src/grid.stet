@@ -5,6 +5,8 @@ pub type Digit = Int where 1 <= it <= 9
 // Squares are numbered in reading order.
 pub type Square = Int where 0 <= it < 81
 
+pub fn all_squares() -> List<Square> { List.filled_by(81, square => Square(square)) }
+
 pub type Grid = [Digit?; 81]
 pub type FullGrid = [Digit; 81]
 

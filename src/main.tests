@@ -117,3 +117,14 @@ test "a hint begins again if another connection has made its move" {
     expect reply.contains("Look at") and not reply.bytes.any(byte => byte.is_digit())
   })
 }
+
+test "a rescue doesn't mend a mistake that it hasn't shown" {
+  with_server(() => {
+    _ = send("b", start_game("a"))
+    _ = send("a", "r1c3 1")
+    expect send("a", "rescue").ends_with("rescue> ")
+    _ = send("b", "r1c4 2")
+    expect send("a", "mend").contains("Strike out what's in pen in r1c3 and r1c4.")
+    expect send("a", "mend").ends_with("Everything that's left is right.\r\nplay> ")
+  })
+}

@@ -1,0 +1,65 @@
+// Finds where the solver first went wrong, and sorts out what they've written since.
+import ./display
+import ./game { Game }
+import ./grid { Square }
+
+// A rescue holds only squares and a position in the game's moves, so it has no digit to let slip.
+pub data Rescue {
+  first_move: Size,
+  first_square: Square,
+  wrong_digits: List<Square>,
+  wrong_marks: List<Square>,
+  keep: List<Square>,  // what was written later, and is right
+}
+
+pub fn plan(game: Game) -> Rescue? {
+  first_move = try first_mistake(game)
+  wrong = grid.all_squares().filter(square => game.is_wrong(square))
+  Rescue {
+    first_move,
+    first_square: game.moves[first_move].square,
+    wrong_digits: wrong.filter(square => game.writing(square) is :pen(_)),
+    wrong_marks: wrong.filter(square => game.writing(square) is :pencil(_)),
+    keep: grid.all_squares().filter(square => {
+      game.latest_move(square) is some(at)
+        and at > first_move
+        and game.writing(square) is not :blank
+        and not game.is_wrong(square)
+    }),
+  }
+}
+
+// A mistake stands until its square is put right or emptied. Another mistake there doesn't end it.
+fn first_mistake(game: Game) -> Size? {
+  var first: Size? = none, is_mended = [false; 81]
+  for at in reverse 0..game.moves.size {
+    move = game.moves[at]
+    if not game.is_mistake(move) { is_mended[move.square] = true }
+    if not is_mended[move.square] { first = at }
+  }
+
+  first
+}
+
+pub fn Rescue.describe(self) -> Text {
+  var text = "You first went wrong at move {@first_move + 1}, in {grid.name(@first_square)}.\n"
+  if not @wrong_digits.is_empty() {
+    text.add("Strike out what's in pen in {names(@wrong_digits)}.\n")
+  }
+
+  if not @wrong_marks.is_empty() {
+    text.add("Rub out the pencil marks in {names(@wrong_marks)}.\n")
+  }
+
+  if @keep.is_empty() {
+    text.add("There's no later entry to keep. Everything earlier is fine.")
+  } else {
+    text.add("Of your later entries, you can keep {names(@keep)}. Everything earlier is fine.")
+  }
+
+  text
+}
+
+fn names(squares: [Square]) -> Text {
+  display.list(squares.map(square => grid.name(square)), "and")
+}
