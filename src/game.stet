@@ -89,6 +89,16 @@ pub fn Game.play(edit self, move: Move) fails Refusal {
 
   if @puzzle.printed[move.square] is not none { fail Refusal.printed(move.square) }
   if @moves.size >= max_moves { fail Refusal.too_many_moves }
+  @record(move)
+}
+
+fn Game.record(edit self, move: Move) {
+  proved require @puzzle.printed[move.square] is none
+  claim every square in 0..81 {
+    @writing(square)
+      == if square == move.square { move.writing } else { (old self).writing(square) }
+  }
+
   @moves.push(move)
 }
 
@@ -98,6 +108,13 @@ pub fn Game.undo(edit self) -> Move? { @moves.pop() }
 // ## Mistakes
 
 pub fn Game.is_mistake(self, move: Move) -> Bool {
+  // A mistake is writing that shuts out the square's true digit.
+  spec answer = @puzzle.answers()[move.square]
+  claim result
+    != (move.writing is :blank
+      or move.writing == :pen(answer)
+      or (move.writing is :pencil(marks) and marks.has(answer)))
+
   match move.writing {
     :blank => false
     :pen(digit) => not @puzzle.is_right(move.square, digit)
@@ -111,7 +128,21 @@ pub fn Game.is_wrong(self, square: Square) -> Bool {
 
 // These moves are let past the quota, so that a rescue always works.
 pub fn Game.erase_mistakes(edit self) {
+  claim every square in 0..81 {
+    @writing(square)
+      == if (old self).is_wrong(square) { :blank } else { (old self).writing(square) }
+  }
+
   for square in 0..81 {
-    if @is_wrong(square) { @moves.push(Move { square, writing: :blank }) }
+    invariant every other in 0..81 {
+      @writing(other)
+        == if other < square and (old self).is_wrong(other) {
+          :blank
+        } else {
+          (old self).writing(other)
+        }
+    }
+
+    if @is_wrong(square) { @record(Move { square, writing: :blank }) }
   }
 }

@@ -8,6 +8,8 @@ pub type Puzzle { pub readonly printed: Grid, solution: FullGrid }
 
 pub Puzzle is store.Row
 
+pub spec fn Puzzle.answers(self) -> FullGrid { @solution }
+
 pub fn Puzzle.is_right(self, square: Square, digit: Digit) -> Bool { @solution[square] == digit }
 
 pub type Flaw = repeated(Square, Square) | no_solution | several_solutions

@@ -13,6 +13,26 @@ pub data Rescue {
 }
 
 pub fn plan(game: Game) -> Rescue? {
+  // **The earliest mistake.** There's a rescue whenever something is wrong, and it names the first
+  // mistake that still stands.
+  claim (result is not none) == any square in 0..81 { game.is_wrong(square) }
+  claim if result is some(rescue) {
+    stands(game, rescue.first_move)
+      and rescue.first_square == game.moves[rescue.first_move].square
+      and every at in 0..rescue.first_move { not stands(game, at) }
+  }
+
+  // **What to keep.** An entry is to go exactly if it's wrong, and every other later one is kept.
+  claim if result is some(rescue) {
+    every square in 0..81 {
+      is_later = game.latest_move(square) is some(at) and at > rescue.first_move
+      goes = rescue.wrong_digits.has(square) or rescue.wrong_marks.has(square)
+      goes == game.is_wrong(square)
+        and rescue.keep.has(square)
+          == (is_later and game.writing(square) is not :blank and not goes)
+    }
+  }
+
   first_move = try first_mistake(game)
   wrong = grid.all_squares().filter(square => game.is_wrong(square))
   Rescue {
@@ -30,9 +50,26 @@ pub fn plan(game: Game) -> Rescue? {
 }
 
 // A mistake stands until its square is put right or emptied. Another mistake there doesn't end it.
+spec fn stands(game: Game, at: Int) -> Bool {
+  0 <= at < game.moves.size and not is_mended_from(game, game.moves[at].square, at)
+}
+
+spec fn is_mended_from(game: Game, square: Square, from: Int) -> Bool {
+  any at in 0..game.moves.size {
+    at >= from and game.moves[at].square == square and not game.is_mistake(game.moves[at])
+  }
+}
+
 fn first_mistake(game: Game) -> Size? {
+  claim if result is some(first) { stands(game, first) }
+  claim every at in 0..(result else game.moves.size) { not stands(game, at) }
+
   var first: Size? = none, is_mended = [false; 81]
   for at in reverse 0..game.moves.size {
+    invariant every square in 0..81 { is_mended[square] == is_mended_from(game, square, at) }
+    invariant if first is some(found) { stands(game, found) }
+    invariant every later in at..(first else game.moves.size) { not stands(game, later) }
+
     move = game.moves[at]
     if not game.is_mistake(move) { is_mended[move.square] = true }
     if not is_mended[move.square] { first = at }
