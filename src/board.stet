@@ -23,7 +23,38 @@ pub fn Need.way(self, at: Index) -> Placement {
   }
 }
 
-pub fn Need.ways(self) -> List<Placement> { List.filled_by(9, at => @way(at)) }
+pub fn Need.ways(self) -> List<Placement> {
+  claim every solution: FullGrid {
+    if grid.is_solved(solution) {
+      any way in result { way.is_in(solution) }
+    }
+  }
+
+  claim every i in 0..result.size {
+    every j in 0..i { grid.clash(result[i], result[j]) }
+  }
+
+  prove every solution: FullGrid {
+    if grid.is_solved(solution) {
+      any at in 0..9 { @way(at).is_in(solution) }
+    }
+  } by {
+    is_met_by_every_solution(self, solution)
+  }
+
+  List.filled_by(9, at => @way(at))
+}
+
+proof fn is_met_by_every_solution(need: Need, solution: FullGrid) {
+  claim if grid.is_solved(solution) {
+    any at in 0..9 { need.way(at).is_in(solution) }
+  }
+
+  match need {
+    :digit_for(square) => { prove need.way(solution[square] - 1).is_in(solution) }
+    :place_for(digit, house) => grid.house_has_every_digit(solution, house, digit)
+  }
+}
 
 pub type Board { pub readonly digits: Grid = [none; 81], possible: Possible = [[true; 9]; 81] }
   // A placed digit rules out the other digits in its square, and itself in the squares that it
@@ -204,9 +235,5 @@ pub fn Board.finished(self) -> FullGrid {
   prove every square in 0..81 { @meets(:digit_for(square)) }
   solution = arrays.map(@digits, digit => digit else panic("every need is met"))
   prove every square in 0..81 { @allows(Placement { square, digit: solution[square] }) }
-  prove every house: House {
-    every digit: Digit { @meets(:place_for(digit, house)) }
-  }
-
   solution
 }

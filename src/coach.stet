@@ -132,6 +132,11 @@ fn begin_hint(game: Game, edit mode: Mode) -> Text {
 }
 
 fn continue_hint(edit game: Game, edit mode: Mode) -> Text {
+  // **Never misled.** Whatever the solver has written, a hint's conclusion is true.
+  claim before hints.reasoning(_, told) {
+    told.deduction.conclusion.is_true_of((old game).puzzle.answers())
+  }
+
   :hint(step, level) = copy mode else return "There's no hint under way. Type \"hint\" for one."
   board = game.trusted_board()
   if techniques.gentlest_step(board) != step {

@@ -1,4 +1,5 @@
 // The coach's copy of one paper sudoku. It keeps the moves in order, mistakes included.
+import arrays
 import server/store
 import ./board { Board }
 import ./grid { Digit, Grid, Placement, Square }
@@ -22,6 +23,8 @@ pub type Game {
   // **Printed digits.** They're never replaced, and nothing is ever written over one.
   claim every method { @puzzle == old @puzzle }
   claim every move in @moves { @puzzle.printed[move.square] is none }
+  // No hint has ruled out a right digit.
+  claim every placement in @ruled_out { not @puzzle.is_right(placement.square, placement.digit) }
 
 pub Game is store.Row
 
@@ -42,12 +45,11 @@ pub fn Game.digits(self) -> Grid {
     @puzzle.printed[square] is none or result[square] == @puzzle.printed[square]
   }
 
-  var digits = @puzzle.printed
-  for square in 0..81 {
-    if @writing(square) is :pen(digit) { digits[square] = digit }
-  }
-
-  digits
+  arrays.filled_by(square => if @writing(square) is :pen(digit) {
+    some(digit)
+  } else {
+    @puzzle.printed[square]
+  })
 }
 
 pub fn Game.is_solved(self) -> Bool {
@@ -59,26 +61,38 @@ pub fn Game.is_solved(self) -> Bool {
 
 pub fn Game.has_wrong_digit(self) -> Bool { @digits() != @right_digits() }
 
-pub fn Game.right_digits(self) -> Grid {
-  var digits = @digits()
-  for square in 0..81 {
-    if digits[square] is some(digit) and not @puzzle.is_right(square, digit) {
-      digits[square] = none
-    }
+fn Game.right_digits(self) -> Grid {
+  claim every square in 0..81 {
+    answer = @puzzle.answers()[square]
+    is_known = @puzzle.printed[square] is not none or @writing(square) == :pen(answer)
+    result[square] == if is_known { some(answer) } else { none }
   }
 
-  digits
+  digits = @digits()
+  arrays.filled_by(square => {
+    if digits[square] is some(digit) and @puzzle.is_right(square, digit) {
+      digits[square]
+    } else {
+      none
+    }
+  })
 }
 
 // What a hint may build on. Wrong digits are left out. So are all pencil marks, since even those
 // that are right may be guesses.
 pub fn Game.trusted_board(self) -> Board {
+  claim result.digits == @right_digits() and result.admits(@puzzle.answers())
+
   var board = Board(@right_digits())
   for placement in @ruled_out { board.rule_out(placement) }
   board
 }
 
-pub fn Game.remember_ruled_out(edit self, placements: [Placement]) { @ruled_out.extend(placements) }
+pub fn Game.remember_ruled_out(edit self, placements: [Placement]) {
+  proved require every placement in placements { not placement.is_in(@puzzle.answers()) }
+
+  @ruled_out.extend(placements)
+}
 
 pub type Refusal = printed(Square) | too_many_moves
 

@@ -53,12 +53,8 @@ pub fn clash(a: Placement, b: Placement) -> Bool {
   if a.digit == b.digit { sees(a.square, b.square) } else { a.square == b.square }
 }
 
-// The rule of sudoku: every house has every digit, and has it only once.
+// The rule of sudoku: no house has the same digit twice.
 pub spec fn is_solved(digits: FullGrid) -> Bool {
-  has_no_repeats(digits) and has_every_digit(digits)
-}
-
-pub spec fn has_no_repeats(digits: FullGrid) -> Bool {
   every a in 0..81 {
     every b in 0..81 {
       if sees(a, b) { digits[a] != digits[b] }
@@ -66,11 +62,23 @@ pub spec fn has_no_repeats(digits: FullGrid) -> Bool {
   }
 }
 
-pub spec fn has_every_digit(digits: FullGrid) -> Bool {
-  every house: House {
-    every digit: Digit {
-      any at in 0..9 { digits[house.square(at)] == digit }
-    }
+pub proof fn housemates_see_each_other(house: House) {
+  claim every i in 0..9 {
+    every j in 0..9 { i == j or sees(house.square(i), house.square(j)) }
+  }
+}
+
+// Nine different digits are all of them.
+pub proof fn house_has_every_digit(digits: FullGrid, house: House, digit: Digit) {
+  claim if is_solved(digits) {
+    any at in 0..9 { digits[house.square(at)] == digit }
+  }
+
+  if is_solved(digits) {
+    housemates_see_each_other(house)
+    in_house = List.filled_by(9, at => digits[house.square(at)])
+    pigeonhole_in_range(in_house, each => each, 1, 10)
+    prove in_house.has(digit)
   }
 }
 

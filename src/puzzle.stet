@@ -5,6 +5,7 @@ import ./board { Board }
 import ./grid { Digit, FullGrid, Grid, Placement, Square }
 
 pub type Puzzle { pub readonly printed: Grid, solution: FullGrid }
+  claim grid.solves(@solution, @printed)
 
 pub Puzzle is store.Row
 
