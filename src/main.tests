@@ -1,6 +1,8 @@
 // These tests run the real main on a simulated network, disk and clock.
 import tasks
-import server/scenarios { checkpoint, power_loss, send_sigterm, set_disk_fault, start, write_bytes }
+import server/scenarios {
+  checkpoint, day, move_clock, power_loss, send_sigterm, set_disk_fault, start, wait, write_bytes,
+}
 import ./samples
 
 with scenarios
@@ -126,5 +128,30 @@ test "a rescue doesn't mend a mistake that it hasn't shown" {
     _ = send("b", "r1c4 2")
     expect send("a", "mend").contains("Strike out what's in pen in r1c3 and r1c4.")
     expect send("a", "mend").ends_with("Everything that's left is right.\r\nplay> ")
+  })
+}
+
+test "a solver can think for hours without being cut off" {
+  with_server(() => {
+    _ = start_game("a")
+    wait(5h, jumps: 10)
+    expect send("a", "r1c3 4").starts_with("Move 1")
+  })
+}
+
+fn let_days_pass(days: Int) {
+  move_clock(day * days)
+  wait(5s)
+}
+
+test "a game is forgotten 90 days after its last move" {
+  with_server(() => {
+    resume = start_game("a")
+    let_days_pass(89)
+    _ = send("a", "r1c3 4")
+    let_days_pass(89)
+    expect send("b", resume).contains("row 1> Welcome back.")
+    let_days_pass(2)
+    expect send("a", "show").contains("no game") and send("c", resume).contains("no game")
   })
 }

@@ -1,10 +1,22 @@
 // The saved games, and the rules that every change to them has to follow.
+import server/jobs
 import server/saved_state
 import server/store
 import ./game { Game }
 
+pub const days_kept = 90
+
+data Saved { game: Game, changed: Moment }
+data SavedIndexes { expires: store.Due }
+
+SavedIndexes is store.Indexes<Text, Saved> {
+  fn add_keys(edit self, _code: Text, saved: Saved) {
+    @expires.add(saved.changed + 24h * days_kept)
+  }
+}
+
 // Games are kept by their codes.
-pub type State { games: store.Table<Text, Game> = store.Table() }
+pub type State { games: store.Table<Text, Saved, store.InMemory, SavedIndexes> = store.Table() }
 
 pub State is store.Tables
 
@@ -13,7 +25,7 @@ pub const database = saved_state.Database<State>.new()
 pub State is saved_state.Stored {
   fn rules(before: State, after: State, edit tx: saved_state.Tx) {
     is_print_fixed = after.games.all_changes(before.games, (_, was, now) => match (was, now) {
-      (some(earlier), some(later)) => earlier.puzzle == later.puzzle
+      (some(earlier), some(later)) => earlier.game.puzzle == later.game.puzzle
       else => true
     })
 
@@ -21,8 +33,19 @@ pub State is saved_state.Stored {
   }
 }
 
-pub fn State.game(self, code: Str) -> Game? { @games.get(code) }
+pub fn State.game(self, code: Str) -> Game? { @games.get(code)?.game }
 
-pub fn State.add_game(edit self, code: Str, game: Game) { @games.insert(code, game) }
+pub fn State.add_game(edit self, code: Str, game: Game, now: Moment) {
+  @games.insert(code, Saved { game, changed: now })
+}
 
-pub fn State.save_game(edit self, code: Str, game: Game) { @games.put(code, game) }
+pub fn State.save_game(edit self, code: Str, game: Game, now: Moment) {
+  @games.put(code, Saved { game, changed: now })
+}
+
+// This runs until the server stops.
+pub fn forget_old_games() {
+  jobs.when_due(database, state => state.games.times(it => it.expires), forget)
+}
+
+fn forget(edit state: State, edit _tx: saved_state.Tx, code: Str) { state.games.remove(code) }

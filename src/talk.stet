@@ -1,7 +1,9 @@
 // Handles one connection: it reads each line, saves what that changes, and then sends the reply.
 import cores
 import net
+import server/auth_throttle
 import server/listener
+import server/rate
 import server/rules
 import ./coach { Mode }
 import ./codes
@@ -9,9 +11,12 @@ import ./commands
 import ./display
 import ./game { Game }
 import ./setup { Setup }
-import ./state { database }
+import ./state { database, days_kept }
 
 const max_line_size = 1_024
+
+// This is for each address, so that one caller can't quickly fill the store.
+const new_games = rate.Rate { name: "new games", n: 200, per: 24h }
 
 pub const options: listener.Options = listener.Options {
   idle_timeout: 6h,  // The solver is working on paper, and may be silent all morning.
@@ -46,7 +51,7 @@ pub fn handle_connection(edit connection: listener.Connection) {
       return connection.send(display.for_terminal(farewell(stage)))
     }
 
-    reply = respond(edit stage, words) catch failure {
+    reply = respond(connection, edit stage, words) catch failure {
       Log.line("can't save a game: {failure}")
       if failure.had_no_effect() {
         "I couldn't save that, so nothing has changed. Please try again in a little while."
@@ -57,7 +62,7 @@ pub fn handle_connection(edit connection: listener.Connection) {
   }
 }
 
-fn respond(edit stage: Stage, words: [Str]) -> Text {
+fn respond(connection: listener.Connection, edit stage: Stage, words: [Str]) -> Text {
   match words {
     [] => ""
     ["new"] => {
@@ -65,8 +70,8 @@ fn respond(edit stage: Stage, words: [Str]) -> Text {
       stage = :setting_up(Setup())
       reply
     }
-    ["resume", ..] => resume(edit stage, codes.from_typed(words[1..]))
-    ["start"] => start(edit stage)
+    ["resume", ..] => resume(connection, edit stage, codes.from_typed(words[1..]))
+    ["start"] => start(connection, edit stage)
     else => match edit stage {
       :setting_up(rows) => set_up(edit rows, words)
       :playing(code, mode) => play(code, edit mode, words)
@@ -87,28 +92,41 @@ fn set_up(edit rows: Setup, words: [Str]) -> Text {
   reply
 }
 
-fn start(edit stage: Stage) -> Text {
+fn start(connection: listener.Connection, edit stage: Stage) -> Text {
   :setting_up(rows) = stage else return "This game has already started."
   puzzle = rows.checked else return "First I need nine rows that have exactly one solution."
+  if not rate.spend(new_games, "{connection.source()}", 1) {
+    return "That's a great many new games for one day. Please try again later."
+  }
+
   code = codes.random()
-  database.change(rules.no_caller(), (state, _) => state.add_game(code, Game(puzzle)))
+  database.change(rules.no_caller(), (state, tx) => state.add_game(code, Game(puzzle), tx.now))
   stage = :playing(code, :play)
   "{way_back(stage)}{commands.summary}"
 }
 
-fn resume(edit stage: Stage, code: Str) -> Text {
-  game = database.state().game(code) else return "I have no game with that code."
-  stage = :playing(code, :play)
-  "Welcome back.\n{display.game_grid(game)}"
+const no_such_game =
+  "I have no game with that code. I keep each for {days_kept} days after its last move."
+
+fn resume(connection: listener.Connection, edit stage: Stage, code: Str) -> Text {
+  caller = auth_throttle.from_conn(connection.socket)
+  match auth_throttle.attempt(caller, () => database.state().game(code)) {
+    :valid(game) => {
+      stage = :playing(code, :play)
+      "Welcome back.\n{display.game_grid(game)}"
+    }
+    :invalid => no_such_game
+    :try_later => "That's too many wrong codes. Please try again in a minute."
+  }
 }
 
 // Each line is one change to the store, so two connections can share a game.
 fn play(code: Str, edit mode: Mode, words: [Str]) -> Text {
-  (reply, next_mode) = database.change(rules.no_caller(), (state, _) => {
-    saved = state.game(code) else panic("games are never removed")
+  (reply, next_mode) = database.change(rules.no_caller(), (state, tx) => {
+    saved = state.game(code) else return (no_such_game, Mode.play)
     var game = copy saved, draft_mode = copy mode
     answer = coach.respond(edit game, edit draft_mode, words)
-    if game != saved { state.save_game(code, game) }
+    if game != saved { state.save_game(code, game, tx.now) }
     (answer, draft_mode)
   })
 
