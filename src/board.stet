@@ -201,14 +201,19 @@ pub fn Board.count_open_options(self, need: Need) -> Int? {
   count
 }
 
-// Returns the unmet need with the fewest options. Looking at houses as well as squares is what
-// keeps a search short on a sparse grid with no solution.
-pub fn Board.tightest_need(self) -> Need? {
+// How many times a search has found each need left with no option.
+pub type DeadEnds { counts: [Int; need_count] = [0; need_count] }
+
+pub fn DeadEnds.new() -> DeadEnds { DeadEnds {} }
+
+// Returns the unmet need for a search to try next, which has few options and has often been a dead
+// end. Going by options alone, a search of a sparse grid can meet one dead end millions of times.
+pub fn Board.tightest_need(self, edit dead_ends: DeadEnds) -> Need? {
   claim if result is none {
     every need: Need { @meets(need) }
   }
 
-  var tightest: Need? = none, fewest = 0
+  var tightest: Need? = none, fewest = 0, heaviest = 0
   for number in 0..need_count {
     invariant if tightest is none {
       every earlier in 0..number { @meets(nth_need(earlier)) }
@@ -216,10 +221,14 @@ pub fn Board.tightest_need(self) -> Need? {
 
     need = nth_need(number)
     count = @count_open_options(need) else continue
+    if count == 0 { dead_ends.counts[number] += 1 }
     if count <= 1 { return need }
-    if tightest is none or count < fewest {
+
+    weight = dead_ends.counts[number] + 1
+    if tightest is none or count * heaviest < fewest * weight {
       tightest = need
       fewest = count
+      heaviest = weight
     }
   }
 

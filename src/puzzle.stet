@@ -1,7 +1,7 @@
 // Printed digits that have exactly one solution. The solution is private to this module, which only
 // ever says whether a given digit is right.
 import server/store
-import ./board { Board }
+import ./board { Board, DeadEnds }
 import ./grid { Digit, FullGrid, Grid, Placement, Square }
 
 pub type Puzzle { pub readonly printed: Grid, solution: FullGrid }
@@ -52,7 +52,8 @@ pub fn check_printed(printed: Grid) -> Puzzle fails Flaw {
     }
   }
 
-  match search(Board(printed)) {
+  var dead_ends = DeadEnds()
+  match search(Board(printed), edit dead_ends) {
     :zero => fail Flaw.no_solution
     :one(solution) => Puzzle { printed, solution }
     :several(_, _) => fail Flaw.several_solutions
@@ -62,7 +63,7 @@ pub fn check_printed(printed: Grid) -> Puzzle fails Flaw {
 type Solutions = zero | one(FullGrid) | several(FullGrid, FullGrid)
 
 // Solves by trial and error, which hints never do.
-fn search(board: Board) -> Solutions {
+fn search(board: Board, edit dead_ends: DeadEnds) -> Solutions {
   claim match result {
     :zero => every other: FullGrid { not board.admits(other) }
     :one(solution) => grid.solves(solution, board.digits) and every other: FullGrid {
@@ -71,7 +72,7 @@ fn search(board: Board) -> Solutions {
     :several(a, b) => a != b and grid.solves(a, board.digits) and grid.solves(b, board.digits)
   }
 
-  need = board.tightest_need() else return :one(board.finished())
+  need = board.tightest_need(edit dead_ends) else return :one(board.finished())
   options = board.options(need)
   var found: FullGrid? = none
   for at, option in options {
@@ -87,7 +88,7 @@ fn search(board: Board) -> Solutions {
     next.place(option)
 
     // allow(may-not-terminate): each level fills one of the 81 squares.
-    match search(next) {
+    match search(next, edit dead_ends) {
       :zero => {}
       :one(solution) => {
         if found is some(first) { return :several(first, solution) }

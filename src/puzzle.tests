@@ -23,6 +23,11 @@ test "a sparse grid that sends a simple search astray is found to have no soluti
   expect check_printed(grid_of(sparse)) fails :no_solution
 }
 
+test "a grid that was bred to keep the search busy gets its answer" {
+  bred = "...3............1.6........4........7...63......4..1...........3..1.........7...."
+  expect check_printed(grid_of(bred)) fails :several_solutions
+}
+
 // Counts solutions in the most obvious way, with none of the code under test.
 fn count_solutions(digits: Grid) -> Int {
   empty = digits.find(none) else return 1
