@@ -239,3 +239,21 @@ test "a rescue changes nothing until it's told to mend, and then empties only th
   expect solver.say("rescue").starts_with("There's no mistake")
   expect solver.finish().contains("Well done")
 }
+
+// ## Any dialogue
+
+test "after any commands, a rescue leaves a game that can be finished" (typed: List<Command>) {
+  var solver = Solver()
+  for command in typed {
+    _ = run(edit solver.game, edit solver.mode, command) catch _ { "" }
+  }
+
+  for line in ["rescue", "mend"] { _ = solver.say(line) }
+  _ = solver.finish()
+  expect solver.game.digits() == samples.grid_of(samples.easy_solution)
+}
+
+test "every line gets an answer" (line: Text) {
+  var solver = Solver()
+  expect solver.say(line) != ""
+}
