@@ -1,6 +1,5 @@
 // What's known about a puzzle partway through: the digits that are placed, and the placements that
 // are still possible. A board never holds the solution.
-import arrays
 import ./grid { Digit, FullGrid, Grid, House, HouseKind, Index, Placement, Square }
 
 // Something that a solution provides exactly once: a digit for a square, or a place for a digit in
@@ -242,7 +241,13 @@ pub fn Board.finished(self) -> FullGrid {
   claim every square in 0..81 { @digits[square] == result[square] }
 
   prove every square in 0..81 { @meets(:digit_for(square)) }
-  solution = arrays.map(@digits, digit => digit else panic("every need is met"))
+  var solution: FullGrid = [1; 81]
+  for square, digit in @digits {
+    invariant every earlier in 0..square { @digits[earlier] == solution[earlier] }
+
+    solution[square] = digit else panic("every need is met")
+  }
+
   prove every square in 0..81 { @allows(Placement { square, digit: solution[square] }) }
   solution
 }

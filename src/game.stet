@@ -1,5 +1,4 @@
 // The coach's copy of one paper sudoku. It keeps the moves in order, mistakes included.
-import arrays
 import server/store
 import ./board { Board }
 import ./grid { Digit, Grid, Placement, Square }
@@ -45,11 +44,10 @@ pub fn Game.digits(self) -> Grid {
     @puzzle.printed[square] is none or result[square] == @puzzle.printed[square]
   }
 
-  arrays.filled_by(square => if @writing(square) is :pen(digit) {
-    some(digit)
-  } else {
-    @puzzle.printed[square]
-  })
+  grid.from_squares(List.filled_by(81, square => match @writing(square) {
+    :pen(digit) => some(digit)
+    :blank | :pencil(_) => @puzzle.printed[square]
+  }))
 }
 
 pub fn Game.is_solved(self) -> Bool {
@@ -69,13 +67,10 @@ fn Game.right_digits(self) -> Grid {
   }
 
   digits = @digits()
-  arrays.filled_by(square => {
-    if digits[square] is some(digit) and @puzzle.is_right(square, digit) {
-      digits[square]
-    } else {
-      none
-    }
-  })
+  grid.from_squares(List.filled_by(81, square => match digits[square] {
+    some(digit) if @puzzle.is_right(square, digit) => some(digit)
+    else => none
+  }))
 }
 
 // What a hint may build on. Wrong digits are left out. So are all pencil marks, since even those

@@ -10,6 +10,16 @@ pub fn all_squares() -> List<Square> { List.filled_by(81, square => Square(squar
 pub type Grid = [Digit?; 81]
 pub type FullGrid = [Digit; 81]
 
+// Squares past the end of the list are empty.
+pub fn from_squares(squares: [Digit?]) -> Grid {
+  require squares.size <= 81
+  claim every square in 0..squares.size { result[square] == squares[square] }
+
+  var digits: Grid = [none; 81]
+  for square, digit in squares { digits[square] = digit }
+  digits
+}
+
 pub data Placement { square: Square, digit: Digit }
 
 pub spec fn Placement.is_in(self, solution: FullGrid) -> Bool { solution[@square] == @digit }

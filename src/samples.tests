@@ -1,5 +1,4 @@
 // Puzzles that the tests share.
-import arrays
 import ./grid { Grid }
 import ./puzzle { Puzzle }
 
@@ -14,7 +13,7 @@ pub const fiendish =
 
 pub fn grid_of(text: Str) -> Grid {
   squares = grid.parse_squares(text) else panic("a sample has only digits and dots")
-  arrays.filled_by(square => squares[square])
+  grid.from_squares(squares)
 }
 
 pub fn puzzle_of(text: Str) -> Puzzle {

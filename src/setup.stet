@@ -1,6 +1,5 @@
 // The first part of the dialogue, in which the solver types in the printed digits. It's the only
 // time that they can be corrected.
-import arrays
 import ./display
 import ./grid { Digit, Grid }
 import ./puzzle { Puzzle }
@@ -25,9 +24,7 @@ pub fn Setup.new() -> Setup { Setup {} }
 
 fn Setup.row_count(self) -> Int { @squares.size / 9 }
 
-fn Setup.printed(self) -> Grid {
-  arrays.filled_by(square => if square < @squares.size { @squares[square] } else { none })
-}
+fn Setup.printed(self) -> Grid { grid.from_squares(@squares) }
 
 pub fn Setup.prompt(self) -> Text {
   if @row_count() < 9 { "row {@row_count() + 1}" } else { "check" }
