@@ -40,9 +40,18 @@ pub fn technique(kind: Technique) -> Str {
     :hidden_pair => "Look for a hidden pair: two digits that fit only the same two squares."
     :naked_triple => "Look for a naked triple: three squares with only three digits between them."
     :hidden_triple => "Look for a hidden triple: three digits with only three squares between them."
-    :x_wing => "Look for an X-wing. In this line and another, some digit is held to the same two crossing lines."
-    :xy_wing => "Look for an XY-wing. A square here allows just two digits, and each would force the same third digit into another square."
-    :swordfish => "Look for a swordfish. In this line and two others, some digit is held to the same three crossing lines."
+    :x_wing => """
+      Look for an X-wing. In this line and another, some digit is held to the
+      same two crossing lines.
+      """
+    :xy_wing => """
+      Look for an XY-wing. A square here allows just two digits, and each
+      would force the same third digit into another square.
+      """
+    :swordfish => """
+      Look for a swordfish. In this line and two others, some digit is held to
+      the same three crossing lines.
+      """
     :naked_quad => "Look for a naked quad: four squares with only four digits between them."
     :hidden_quad => "Look for a hidden quad: four digits with only four squares between them."
   }

@@ -5,7 +5,8 @@ import ./grid { Digit, Grid }
 import ./puzzle { Puzzle }
 
 pub const instructions = """
-  Type the printed digits a row at a time, with a dot for each empty square, like this: 53..7....
+  Type the printed digits a row at a time, with a dot for each empty
+  square, like this: 53..7....
 
     row 3 .98....6.   type a row again
     show              see the rows so far
@@ -40,7 +41,8 @@ pub fn Setup.respond(edit self, words: [Str]) -> Text {
 }
 
 fn Setup.add_squares(edit self, typed: Str) -> Text {
-  squares = grid.parse_squares(typed) else return "I didn't follow that. {instructions}"
+  squares = grid.parse_squares(typed)
+    else return "I didn't follow that, and the game hasn't started yet. Type \"help\"."
   if squares.size == 81 { return @set_squares(squares) }
   if @row_count() == 9 { return "I have all nine rows. {how_to_correct}" }
   if squares.size != 9 { return wrong_length(squares.size) }
@@ -56,7 +58,7 @@ fn Setup.retype_row(edit self, number: Str, typed: Str) -> Text {
   @set_squares(@squares[..row * 9 - 9] + squares + @squares[row * 9..])
 }
 
-const how_to_correct = "To correct a row, type it again like this: row 3 .98....6."
+const how_to_correct = "You can correct a row like this: row 3 .98....6."
 
 fn wrong_length(size: Int) -> Text {
   "A row has nine squares, and that had {size}. Please try again."
@@ -73,7 +75,8 @@ fn Setup.set_squares(edit self, take squares: List<Digit?>) -> Text {
 
   """
     {picture}
-    This puzzle has exactly one solution. If it matches your paper, type "start". The printed digits can't be changed after that.
+    This puzzle has exactly one solution. If it matches your paper, type
+    "start". The printed digits can't be changed after that.
     {how_to_correct}
     """
 }
