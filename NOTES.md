@@ -14,3 +14,16 @@
 5. I'm told no digit until I ask for the last level of a hint.
 6. A rescue finds my earliest mistake. It never has me strike out a right entry or keep a wrong one.
 7. A move that the coach has confirmed is never lost.
+
+## Other rules
+- A wrong move is accepted like a right one. The coach remarks only on a digit that visibly repeats, and on a full grid.
+- Pen replaces a square's pencil marks. Pencil doesn't replace pen. The coach never tidies marks in other squares, and never writes a hint's digit for you.
+- Hints ignore all pencil marks, even right ones. They treat a square with a wrong digit as empty, and say that there is one, but not where.
+- A hint may only rule digits out. Once it has been told in full, later hints build on it and `show` lists it, even if moves are then undone.
+- Only `more` goes deeper into a hint. Asking for help again goes back to the area. A move ends a hint or a rescue.
+- A mistake that has been put right or erased doesn't count. A square that went from one mistake to another counts from the first.
+- `mend` makes one move for each square that it empties, and `undo` takes them back one at a time.
+- Several connections may share a game. If one changes what another's hint or rescue would say, that hint or rescue begins again.
+- Capitals don't matter, and a line that isn't understood changes nothing and leaves the connection open.
+- A game is kept for 90 days after its last change. Rows that were typed before `start` aren't saved.
+- A game takes 2,000 moves, though `mend` always works. An address may start 200 games a day, and a public one is slowed after 30 wrong codes. A line over 1,024 bytes, or six hours of silence, ends the connection.
