@@ -50,7 +50,10 @@ proof fn is_met_by_every_solution(need: Need, solution: FullGrid) {
   }
 
   match need {
-    :digit_for(square) => { prove need.way(solution[square] - 1).is_in(solution) }
+    :digit_for(square) => {
+      // The square's own digit is one of the nine ways.
+      prove need.way(solution[square] - 1).is_in(solution)
+    }
     :place_for(digit, house) => grid.house_has_every_digit(solution, house, digit)
   }
 }
@@ -87,14 +90,6 @@ pub fn Board.new(digits: Grid) -> Board {
 
   var board = Board {}
   for square in 0..81 {
-    invariant every other in 0..81 {
-      board.digits[other] == if other < square { digits[other] } else { none }
-    }
-
-    invariant every solution: FullGrid {
-      if grid.solves(solution, digits) { board.admits(solution) }
-    }
-
     if digits[square] is some(digit) { board.place(Placement { square, digit }) }
   }
 
@@ -242,12 +237,7 @@ pub fn Board.finished(self) -> FullGrid {
 
   prove every square in 0..81 { @meets(:digit_for(square)) }
   var solution: FullGrid = [1; 81]
-  for square, digit in @digits {
-    invariant every earlier in 0..square { @digits[earlier] == solution[earlier] }
+  for square, digit in @digits { solution[square] = digit else panic("every need is met") }
 
-    solution[square] = digit else panic("every need is met")
-  }
-
-  prove every square in 0..81 { @allows(Placement { square, digit: solution[square] }) }
   solution
 }

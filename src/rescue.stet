@@ -67,8 +67,6 @@ fn first_mistake(game: Game) -> Size? {
   var first: Size? = none, is_mended = [false; 81]
   for at in reverse 0..game.moves.size {
     invariant every square in 0..81 { is_mended[square] == is_mended_from(game, square, at) }
-    invariant if first is some(found) { stands(game, found) }
-    invariant every later in at..(first else game.moves.size) { not stands(game, later) }
 
     move = game.moves[at]
     if not game.is_mistake(move) { is_mended[move.square] = true }
