@@ -137,6 +137,11 @@ fn continue_hint(edit game: Game, edit mode: Mode) -> Text {
     told.deduction.conclusion.is_true_of((old game).puzzle.answers())
   }
 
+  // It's the gentlest step in the game as it is now.
+  claim before hints.reasoning(seen, told) {
+    seen == (old game).trusted_board() and techniques.gentlest_step(seen) == told
+  }
+
   :hint(step, level) = copy mode else return "There's no hint under way. Type \"hint\" for one."
   board = game.trusted_board()
   if techniques.gentlest_step(board) != step {
