@@ -22,6 +22,10 @@ pub fn Need.way(self, at: Index) -> Placement {
   }
 }
 
+pub fn Need.has_way(self, placement: Placement) -> Bool {
+  any at in 0..9 { @way(at) == placement }
+}
+
 pub fn Need.ways(self) -> List<Placement> {
   claim every solution: FullGrid {
     if grid.is_solved(solution) {
@@ -112,7 +116,7 @@ pub fn Board.options(self, need: Need) -> List<Placement> {
     }
   }
 
-  claim every option in result { @allows(option) }
+  claim every option in result { @allows(option) and need.has_way(option) }
   claim every i in 0..result.size {
     every j in 0..i { grid.clash(result[i], result[j]) }
   }

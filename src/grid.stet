@@ -36,6 +36,8 @@ pub fn houses(kind: HouseKind) -> List<House> { List.filled_by(9, index => House
 pub const all_houses: List<House> = HouseKind.all.flat_map(kind => houses(kind))
 
 pub fn house_of(kind: HouseKind, square: Square) -> House {
+  claim result.kind == kind and result.has(square)
+
   index = match kind {
     :box => square / 27 * 3 + square % 9 / 3
     :row => square / 9
@@ -51,6 +53,10 @@ pub fn House.square(self, at: Index) -> Square {
     :row => @index * 9 + at
     :column => at * 9 + @index
   }
+}
+
+pub spec fn House.has(self, square: Square) -> Bool {
+  any at in 0..9 { @square(at) == square }
 }
 
 // Two squares see each other if they share a house.

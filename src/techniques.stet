@@ -24,12 +24,15 @@ pub type Technique =
 pub data Step { technique: Technique, deduction: Deduction }
 
 pub fn gentlest_step(board: Board) -> Step? {
-  // **No guessing.** What a step concludes is true however the board is completed.
+  // **No guessing.** What a step says is true however the board is completed.
   claim every solution: FullGrid {
     if result is some(step) and board.admits(solution) {
-      step.deduction.conclusion.is_true_of(solution)
+      step.deduction.is_true_of(board, solution)
     }
   }
+
+  // **The right area.** The solver is never sent to look in the wrong place.
+  claim if result is some(step) { step.deduction.is_in_area() }
 
   // **Easiest first.** No easier technique finds anything, and there's a step if any does.
   claim if result is some(step) { find(board, step.technique) == step.deduction }
@@ -39,7 +42,7 @@ pub fn gentlest_step(board: Board) -> Step? {
 
   for technique in Technique.all {
     deduction = find(board, technique) else continue
-    if not deduction.follows_from(board) { panic("a technique concluded more than follows") }
+    if not deduction.is_valid(board) { panic("a technique said something that doesn't follow") }
     return Step { technique, deduction }
   }
 

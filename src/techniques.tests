@@ -33,9 +33,7 @@ test "a technique finds something new and sound exactly when the textbook says t
     made = random_board(edit rng)
     found = find(made, technique)
     expect (found is not none) == sheet_of(made).applies(technique)
-    if found is some(deduction) {
-      expect deduction.follows_from(made) and is_news(made, deduction)
-    }
+    if found is some(deduction) { expect deduction.is_valid(made) and is_news(made, deduction) }
 
     outcomes.add(found is none)
   }
