@@ -187,6 +187,7 @@ pub spec fn Board.meets(self, need: Need) -> Bool {
 // Returns how many options a need has, or none if it's already met.
 pub fn Board.count_open_options(self, need: Need) -> Int? {
   claim (result is none) == @meets(need)
+  claim if result is some(open) { open == range_list(0, 9).count(at => @allows(need.way(at))) }
 
   var count = 0
   for at in 0..9 {

@@ -174,8 +174,7 @@ test "hints alone solve hard puzzles, and no easier technique ever applies" {
   while not solver.game.is_solved() {
     expect not has_digit(solver.say("hint"))
     :hint(step, _) = copy solver.mode else panic("the coach is stuck")
-    sheet = textbook.sheet_of(solver.game.trusted_board())
-    expect techniques.Technique.all.find_where(each => sheet.applies(each)) == Int(step.technique)
+    expect textbook.sheet_of(solver.game.trusted_board()).easiest() == step.technique
     _ = solver.follow_hint()
   }
 

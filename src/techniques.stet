@@ -3,7 +3,7 @@ import ./board { Board, Need, digit_needs, square_needs }
 import ./deduction { Deduction }
 import ./grid { Digit, FullGrid, House, HouseKind, Placement, Square }
 
-// These are in order, easiest first.
+// These are in README.md's order, easiest first.
 pub type Technique =
   | last_square
   | cross_hatching
@@ -40,6 +40,14 @@ pub fn gentlest_step(board: Board) -> Step? {
     if find(board, other) is not none { result is some(step) and Int(step.technique) <= Int(other) }
   }
 
+  // The solver is never given anything harder, or nothing, while some digit has just one place left
+  // in a house or some square has just one digit.
+  claim every need: Need {
+    if board.count_open_options(need) == 1 {
+      result is some(step) and step.deduction.conclusion is :place(_)
+    }
+  }
+
   for technique in Technique.all {
     deduction = find(board, technique) else continue
     if not deduction.is_valid(board) { panic("a technique said something that doesn't follow") }
@@ -53,6 +61,16 @@ const boxes: List<House> = grid.houses(:box)
 const lines: List<House> = grid.houses(:row) + grid.houses(:column)
 
 fn find(board: Board, technique: Technique) -> Deduction? {
+  claim every need: Need {
+    if board.count_open_options(need) == 1 and technique == single_for(need) { result is not none }
+  } by {
+    every_need_is_searched(need)
+  }
+
+  claim if result is some(found) and Int(technique) <= Int(Technique.only_digit) {
+    found.conclusion is :place(_)
+  }
+
   match technique {
     :last_square => first_in(grid.all_houses, house => last_square(board, house))
     :cross_hatching => first_in(boxes, box => single(board, box, digit_needs(box)))
@@ -88,8 +106,40 @@ fn last_square(board: Board, house: House) -> Deduction? {
 }
 
 fn single(board: Board, area: House, needs: [Need]) -> Deduction? {
+  claim (result is none) == every need in needs { board.count_open_options(need) != 1 }
+
   need = try needs.first_where(need => board.count_open_options(need) == 1)
   Deduction { area, premises: [need], conclusion: :place(board.options(need)[0]) }
+}
+
+// The technique that finds a need when it has just one option left.
+spec fn single_for(need: Need) -> Technique {
+  match need {
+    :digit_for(_) => :only_digit
+    :place_for(_, house) => if house.kind is :box { :cross_hatching } else { :only_place_in_line }
+  }
+}
+
+proof fn every_need_is_searched(need: Need) {
+  claim match single_for(need) {
+    :cross_hatching => any box in boxes { digit_needs(box).has(need) }
+    :only_place_in_line => any line in lines { digit_needs(line).has(need) }
+    else => any box in boxes { square_needs(box).has(need) }
+  }
+
+  match need {
+    :digit_for(square) => {
+      box = grid.house_of(:box, square)
+      prove boxes[box.index] == box
+      prove square_needs(box).has(need)
+    }
+    :place_for(digit, house) => {
+      prove digit_needs(house)[digit - 1] == need
+      prove boxes[house.index] == house
+        or lines[house.index] == house
+        or lines[9 + house.index] == house
+    }
+  }
 }
 
 // ## Locked sets

@@ -41,6 +41,10 @@ test "a technique finds something new and sound exactly when the textbook says t
   expect outcomes.size == 2
 }
 
+test "the techniques are tried in the order that README.md gives" {
+  expect textbook.easiest_first() == Technique.all
+}
+
 test "there's no step where only trial and error would do, or in a full grid" {
   expect gentlest_step(Board(samples.grid_of(each(samples.fiendish, samples.easy_solution))))
     is none

@@ -3,6 +3,36 @@ import ./board { Board }
 import ./grid { Placement }
 import ./techniques { Technique }
 
+const readme: [u8] = embed "../README.md"
+
+// The order that the solver is promised, which is read from README.md and not from `Technique`.
+pub fn easiest_first() -> List<Technique> {
+  (_, rest) = readme.utf8_lossy().cut_text("techniques, easiest first: ")
+  (listed, _) = (rest else panic("README.md has no list of techniques")).cut('.')
+  listed.replace(" and ", ", ").split_text(", ").map(name => {
+    Technique.all.first_where(technique => name_of(technique) == name)
+      else panic("README.md lists an unknown technique: {name}")
+  })
+}
+
+pub table name_of(technique: Technique) -> Str {
+  :last_square        => "last square"
+  :cross_hatching     => "cross-hatching"
+  :only_place_in_line => "hidden single in a line"
+  :only_digit         => "naked single"
+  :pointing           => "pointing"
+  :claiming           => "claiming"
+  :naked_pair         => "naked pair"
+  :hidden_pair        => "hidden pair"
+  :naked_triple       => "naked triple"
+  :hidden_triple      => "hidden triple"
+  :x_wing             => "X-wing"
+  :xy_wing            => "XY-wing"
+  :swordfish          => "swordfish"
+  :naked_quad         => "naked quad"
+  :hidden_quad        => "hidden quad"
+}
+
 // The possible digits of each square. A square that's filled has none.
 pub data Sheet { marks: List<List<Int>> }
 
@@ -32,6 +62,10 @@ const boxes: List<List<Int>> = [0, 3, 6, 27, 30, 33, 54, 57, 60].map(
 
 const lines: List<List<Int>> = rows + columns
 const houses: List<List<Int>> = lines + boxes
+
+pub fn Sheet.easiest(self) -> Technique? {
+  easiest_first().first_where(technique => @applies(technique))
+}
 
 pub fn Sheet.applies(self, technique: Technique) -> Bool {
   match technique {
