@@ -1,5 +1,6 @@
 import ./game as games
 import ./samples
+import ./skeptic { Paper }
 import ./textbook
 
 type Solver { game: Game, mode: Mode = :play }
@@ -181,9 +182,35 @@ test "hints alone solve hard puzzles, and no easier technique ever applies" {
   expect solver.say("hint").starts_with("The puzzle is complete")
 }
 
+test "a skeptic agrees with every hint, from the printed digits to the full grid" {
+  var heard = Set<techniques.Technique>()
+  for printed in samples.hard {
+    var solver = Solver(printed), paper = Paper { digits: samples.grid_of(printed) }
+    while paper.digits.has(none) {
+      area = solver.say("hint")
+      :hint(step, _) = copy solver.mode else panic("the coach is stuck")
+      heard.add(step.technique)
+      if paper.hear(step.technique, [area, solver.say("more"), solver.say("more")]) is some(given) {
+        paper.digits[given.square] = given.digit
+        _ = solver.say("{grid.name(given.square)} {given.digit}")
+      }
+    }
+  }
+
+  expect heard == Set.of(techniques.Technique.all)
+}
+
 test "the coach says so when it would have to guess" {
   var solver = Solver(samples.fiendish)
   expect solver.say("hint").ends_with("I won't guess.") and solver.mode is :play
+}
+
+test "the coach gives up partway only when no technique applies" {
+  var solver = Solver(samples.stubborn)
+  while solver.say("hint").starts_with("Look at") { _ = solver.follow_hint() }
+
+  expect solver.say("hint").ends_with("I won't guess.")
+  expect textbook.sheet_of(solver.game.trusted_board()).easiest() is none
 }
 
 // Returns the reasoning of the first hint that uses a technique, in the first hard puzzle.

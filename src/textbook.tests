@@ -53,10 +53,12 @@ fn squares_where(holds: fn(Int) -> Bool) -> List<Int> { List.filled_by(81, at =>
 
 const digits: List<Int> = [1, 2, 3, 4, 5, 6, 7, 8, 9]
 const positions: List<Int> = [0, 1, 2, 3, 4, 5, 6, 7, 8]
-const rows: List<List<Int>> = List.filled_by(9, row => squares_where(at => at / 9 == row))
-const columns: List<List<Int>> = List.filled_by(9, column => squares_where(at => at % 9 == column))
+pub const rows: List<List<Int>> = List.filled_by(9, row => squares_where(at => at / 9 == row))
 
-const boxes: List<List<Int>> = [0, 3, 6, 27, 30, 33, 54, 57, 60].map(
+pub const columns: List<List<Int>> =
+  List.filled_by(9, column => squares_where(at => at % 9 == column))
+
+pub const boxes: List<List<Int>> = [0, 3, 6, 27, 30, 33, 54, 57, 60].map(
   corner => [0, 1, 2, 9, 10, 11, 18, 19, 20].map(offset => corner + offset)
 )
 
@@ -147,7 +149,7 @@ fn Sheet.has_fish(self, size: Int, along: [List<Int>]) -> Bool {
   })
 }
 
-fn are_neighbors(a: Int, b: Int) -> Bool {
+pub fn are_neighbors(a: Int, b: Int) -> Bool {
   a != b and houses.any(house => house.has(a) and house.has(b))
 }
 
