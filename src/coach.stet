@@ -1,4 +1,6 @@
 // The dialogue during play. Nothing here waits or saves, so its tests need no server.
+part secrecy
+
 import ./commands { Command }
 import ./display
 import ./game { Game, Move }
@@ -43,6 +45,14 @@ fn run(edit game: Game, edit mode: Mode, command: Command) -> Text {
   claim if hints.reasoning called { command is :more and old mode is :hint(_, :technique) }
   claim if mode is :hint(step, :technique) {
     mode == old mode or (command is :more and old mode == :hint(step, :area))
+  }
+
+  // All three levels are about one step, which is the gentlest in the game as it is now.
+  claim before hints.area(named) { gentlest(old game)?.deduction.area == named }
+  claim before hints.technique(named) { gentlest(old game)?.technique == named }
+  claim before hints.reasoning(_, told) { gentlest(old game) == told }
+  claim if command is :hint and not game.is_solved() and gentlest(game) is some(step) {
+    mode == :hint(step, :area)
   }
 
   move_count = game.moves.size
@@ -112,12 +122,9 @@ fn cross_out(edit game: Game, square: Square, crossed: [Digit]) -> Text {
 
 // ## Hints
 
-fn begin_hint(game: Game, edit mode: Mode) -> Text {
-  mode = :play
-  if game.is_solved() {
-    return "The puzzle is complete, so there's nothing left to hint at."
-  }
+spec fn gentlest(game: Game) -> Step? { techniques.gentlest_step(game.trusted_board()) }
 
+fn begin_hint(game: Game, edit mode: Mode) -> Text {
   caution = if game.has_wrong_digit() {
     "A digit that you've written is wrong, and \"rescue\" will find it. "
       + "My hints treat any such square as empty.\n"
@@ -125,10 +132,19 @@ fn begin_hint(game: Game, edit mode: Mode) -> Text {
     ""
   }
 
+  "{caution}{name_area(game, edit mode)}"
+}
+
+fn name_area(game: Game, edit mode: Mode) -> Text {
+  mode = :play
+  if game.is_solved() {
+    return "The puzzle is complete, so there's nothing left to hint at."
+  }
+
   step = techniques.gentlest_step(game.trusted_board())
-    else return "{caution}None of the techniques that I know applies here, and I won't guess."
+    else return "None of the techniques that I know applies here, and I won't guess."
   mode = :hint(step, :area)
-  "{caution}{hints.area(step.deduction.area)}\n{offer("the technique")}"
+  "{hints.area(step.deduction.area)}\n{offer("the technique")}"
 }
 
 fn continue_hint(edit game: Game, edit mode: Mode) -> Text {

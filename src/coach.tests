@@ -1,3 +1,4 @@
+import random
 import ./game as games
 import ./samples
 import ./skeptic { Paper }
@@ -145,12 +146,14 @@ test "a hint warns of a wrong digit" {
 fn Solver.follow_hint(edit self) -> Text {
   expect not has_digit(@say("more"))
   reasoning = @say("more")
-  ending = reasoning.lines().last() else panic("there's no reasoning")
-  if ending.trim_suffix(".").words().list() is ["So", square, "is", digit] {
-    _ = @say("{square} {digit}")
-  }
-
+  if advised_move(reasoning) is some(line) { _ = @say(line) }
   reasoning
+}
+
+fn advised_move(reasoning: Str) -> Text? {
+  ending = reasoning.lines().last() else panic("there's no reasoning")
+  ["So", square, "is", digit] = ending.trim_suffix(".").words().list() else return none
+  "{square} {digit}"
 }
 
 test "what a hint rules out is remembered only once it has been explained" {
@@ -198,6 +201,35 @@ test "a skeptic agrees with every hint, from the printed digits to the full grid
   }
 
   expect heard == Set.of(techniques.Technique.all)
+}
+
+// Puts a wrong digit, or pencil marks that may be right or wrong, in a square that isn't settled.
+fn Solver.scribble(edit self, edit rng: random.Rng) {
+  (square, digit) = (rng.below(81), rng.below(9) + 1)
+  if @game.trusted_board().digits[square] is not none { return }
+  if rng.below(2) == 0 or @game.puzzle.is_right(square, digit) {
+    _ = @say("erase {grid.name(square)}")
+    _ = @say("pencil {grid.name(square)} {digit} {rng.below(9) + 1}")
+  } else {
+    _ = @say("{grid.name(square)} {digit}")
+  }
+}
+
+test "all through a hard puzzle, a careless solver gets the same hints as a careful one" {
+  var careful = Solver(each(samples.hard)), careless = copy careful, rng = random.new(1)
+  while not careful.game.is_solved() {
+    for _ in 0..4 { careless.scribble(edit rng) }
+
+    (told, expected) = (careless.whole_hint(), careful.whole_hint())
+    expect told[0].ends_with(expected[0]) and not has_digit(told[0])
+    expect told[1..] == expected[1..] and expected[0].starts_with("Look at")
+    if advised_move(told[2]) is some(line) {
+      _ = careful.say(line)
+      _ = careless.say(line)
+    }
+  }
+
+  expect careless.game.is_solved()
 }
 
 test "the coach says so when it would have to guess" {

@@ -78,8 +78,12 @@ fn Game.right_digits(self) -> Grid {
 pub fn Game.trusted_board(self) -> Board {
   claim result.digits == @right_digits() and result.admits(@puzzle.answers())
 
-  var board = Board(@right_digits())
-  for placement in @ruled_out { board.rule_out(placement) }
+  board_from(@right_digits(), @ruled_out)
+}
+
+fn board_from(digits: Grid, ruled_out: [Placement]) -> Board {
+  var board = Board(digits)
+  for placement in ruled_out { board.rule_out(placement) }
   board
 }
 
