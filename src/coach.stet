@@ -51,7 +51,9 @@ fn run(edit game: Game, edit mode: Mode, command: Command) -> Text {
   claim before hints.area(named) { gentlest(old game)?.deduction.area == named }
   claim before hints.technique(named) { gentlest(old game)?.technique == named }
   claim before hints.reasoning(_, told) { gentlest(old game) == told }
-  claim if command is :hint and not game.is_solved() and gentlest(game) is some(step) {
+  claim if command is :hint
+      and game.trusted_board().digits.has(none)
+      and gentlest(game) is some(step) {
     mode == :hint(step, :area)
   }
 
@@ -72,7 +74,7 @@ fn run(edit game: Game, edit mode: Mode, command: Command) -> Text {
       "Took back move {game.moves.size + 1}: {display.move(move)}."
     }
     :show => display.game_grid(game)
-    :moves => display.moves(game)
+    :moves => display.moves(game.moves)
     :hint => begin_hint(game, edit mode)
     :more => continue_hint(edit game, edit mode)
     :rescue => begin_rescue(game, edit mode)
@@ -137,11 +139,12 @@ fn begin_hint(game: Game, edit mode: Mode) -> Text {
 
 fn name_area(game: Game, edit mode: Mode) -> Text {
   mode = :play
-  if game.is_solved() {
+  board = game.trusted_board()
+  if not board.digits.has(none) {
     return "The puzzle is complete, so there's nothing left to hint at."
   }
 
-  step = techniques.gentlest_step(game.trusted_board())
+  step = techniques.gentlest_step(board)
     else return "None of the techniques that I know applies here, and I won't guess."
   mode = :hint(step, :area)
   "{hints.area(step.deduction.area)}\n{offer("the technique")}"

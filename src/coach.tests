@@ -33,6 +33,29 @@ test "a wrong digit gets the same answer as a right one" {
   expect solver.say("show").contains("r1 | [5] [3]  {digit}  |")
 }
 
+test "in every square, the reply to a move says only what can be seen on the paper" {
+  fresh = Solver()
+  for square in 0..81 {
+    if samples.easy[square] != '.' { continue }
+    name = grid.name(square)
+    for digit in 1..=9 {
+      var solver = copy fresh
+      expect solver.say("pencil {name} {digit}") == "Move 1: {digit} pencilled in {name}."
+      expect solver.say("cross {name} {digit}") == "Move 2: {name} emptied."
+
+      twin = grid.all_squares().first_where(other => {
+        fresh.game.puzzle.printed[other] == digit and textbook.are_neighbors(square, other)
+      })
+
+      warning = twin.map(other => " Careful: {grid.name(other)} has the same digit.") else ""
+      expect solver.say("{name} {digit}") == "Move 3: {digit} in {name}.{warning}"
+      expect solver.say("erase {name}") == "Move 4: {name} emptied."
+      expect solver.say("undo") == "Took back move 4: {name} emptied."
+      expect solver.say("undo") == "Took back move 3: {digit} in {name}."
+    }
+  }
+}
+
 test "a digit that visibly repeats is kept, with a warning" {
   var solver = Solver()
   expect solver.say("r1c3 7") == "Move 1: 7 in r1c3. Careful: r1c5 has the same digit."

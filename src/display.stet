@@ -1,7 +1,7 @@
 // Lays out what the coach shows, for a plain terminal.
 import unicode/wrapping
-import ./game { Game, Move }
-import ./grid { Digit, Grid, Square }
+import ./game { Game, Move, Writing }
+import ./grid { Digit, Grid, Placement, Square }
 
 const width = 72
 
@@ -26,19 +26,22 @@ pub fn printed_grid(printed: Grid) -> Text {
 }
 
 pub fn game_grid(game: Game) -> Text {
-  squares = List.filled_by(81, square => match (game.puzzle.printed[square], game.writing(square)) {
+  written_grid(game.puzzle.printed, game.writings(), game.ruled_out)
+}
+
+fn written_grid(printed: Grid, writings: [Writing], hinted: [Placement]) -> Text {
+  squares = List.filled_by(81, square => match (printed[square], writings[square]) {
     (some(digit), _) => "[{digit}]"
     (none, :pen(digit)) => " {digit} "
     (none, :pencil(_)) => " * "
     (none, :blank) => " . "
   })
 
-  filled = game.digits()
   var marks = List<Text>(), ruled_out = List<Text>()
   for square in 0..81 {
-    if game.writing(square) is :pencil(digits) { marks.push(square_with(square, digits)) }
-    excluded = game.ruled_out.filter(each => each.square == square).map(each => each.digit)
-    if filled[square] is none and not excluded.is_empty() {
+    if writings[square] is :pencil(digits) { marks.push(square_with(square, digits)) }
+    excluded = hinted.filter(each => each.square == square).map(each => each.digit)
+    if printed[square] is none and writings[square] is not :pen(_) and not excluded.is_empty() {
       ruled_out.push(square_with(square, excluded.sorted()))
     }
   }
@@ -75,9 +78,9 @@ pub fn move(made: Move) -> Text {
   }
 }
 
-pub fn moves(game: Game) -> Text {
-  if game.moves.is_empty() { return "You haven't made a move yet." }
-  List.filled_by(game.moves.size, at => "Move {at + 1}: {move(game.moves[at])}").join("\n")
+pub fn moves(made: [Move]) -> Text {
+  if made.is_empty() { return "You haven't made a move yet." }
+  List.filled_by(made.size, at => "Move {at + 1}: {move(made[at])}").join("\n")
 }
 
 // Joins items as in "a, b and c".

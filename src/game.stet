@@ -38,10 +38,17 @@ pub fn Game.writing(self, square: Square) -> Writing {
   @moves[latest].writing
 }
 
+pub fn Game.writings(self) -> List<Writing> { List.filled_by(81, square => @writing(square)) }
+
 // The printed digits and those in pen, right or wrong.
 pub fn Game.digits(self) -> Grid {
   claim every square in 0..81 {
     @puzzle.printed[square] is none or result[square] == @puzzle.printed[square]
+  }
+
+  claim every square in 0..81 {
+    result[square]
+      == if @writing(square) is :pen(digit) { some(digit) } else { @puzzle.printed[square] }
   }
 
   grid.from_squares(List.filled_by(81, square => match @writing(square) {
@@ -50,11 +57,13 @@ pub fn Game.digits(self) -> Grid {
   }))
 }
 
+// This goes by what's on the paper, so that the reply to a move never consults the solution.
 pub fn Game.is_solved(self) -> Bool {
-  digits = @digits()
-  every square in 0..81 {
-    digits[square] is some(digit) and @puzzle.is_right(square, digit)
+  claim if grid.has_only(@puzzle.printed, @puzzle.answers()) {
+    result == every square in 0..81 { @digits()[square] == @puzzle.answers()[square] }
   }
+
+  grid.as_solution(@digits()) is not none
 }
 
 pub fn Game.has_wrong_digit(self) -> Bool { @digits() != @right_digits() }

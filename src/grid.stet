@@ -103,6 +103,38 @@ pub spec fn solves(solution: FullGrid, digits: Grid) -> Bool {
     and every square in 0..81 { digits[square] is none or digits[square] == solution[square] }
 }
 
+pub spec fn has_only(digits: Grid, solution: FullGrid) -> Bool {
+  every other: FullGrid {
+    if solves(other, digits) { other == solution }
+  }
+}
+
+// Returns none if a square is empty or a digit is repeated.
+pub fn as_solution(digits: Grid) -> FullGrid? {
+  claim if result is some(full) {
+    is_solved(full) and every square in 0..81 { digits[square] == full[square] }
+  }
+
+  claim every full: FullGrid {
+    if is_solved(full) and every square in 0..81 { digits[square] == full[square] } {
+      result is not none
+    }
+  }
+
+  var full: FullGrid = [1; 81]
+  for square in 0..81 {
+    invariant every done in 0..square {
+      digits[done] == full[done]
+        and every other in 0..81 { not sees(other, done) or digits[other] != full[done] }
+    }
+
+    full[square] = try digits[square]
+    if find_repeat(digits, Placement { square, digit: full[square] }) is not none { return none }
+  }
+
+  full
+}
+
 // Returns another square that sees this placement and has the same digit.
 pub fn find_repeat(digits: Grid, placement: Placement) -> Square? {
   for square in 0..81 {

@@ -7,8 +7,15 @@ import system
 import tasks
 import server/listener
 import server/saved_state
+import ./coach
+import ./hints
 import ./state { database }
 import ./talk
+import ./techniques
+
+// Nothing works out a hint or tells its digit, but the dialogue that's proved to go by levels.
+claim never uses techniques.gentlest_step except [coach.name_area, coach.continue_hint]
+claim never uses hints.reasoning except [coach.run]
 
 data Options is cli.Cli {
   listen: net.Address,  // where solvers connect

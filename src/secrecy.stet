@@ -14,10 +14,29 @@ pub fn hints_ignore_slips(edit a: Game, edit b: Game) -> Bool {
 
   prove a.trusted_board().digits == b.trusted_board().digits
   prove a.trusted_board() == b.trusted_board()
-  prove a.is_solved() == b.is_solved()
   var a_mode = Mode.play, b_mode = Mode.play
   name_area(a, edit a_mode) == name_area(b, edit b_mode)
     and continue_hint(edit a, edit a_mode) == continue_hint(edit b, edit b_mode)
     and continue_hint(edit a, edit a_mode) == continue_hint(edit b, edit b_mode)
     and a.ruled_out == b.ruled_out
+}
+
+// **The solution is a secret.** Only a hint or a rescue can depend on it. Any other line would get
+// the same reply, and have the same effect, if the coach held some other solution. Keep uniqueness
+// out of `Puzzle`'s own claim, or there would be no other solution, and this would say nothing.
+pub fn keeps_solution_secret(edit a: Game, edit b: Game, mode: Mode, words: [Str]) -> Bool
+    fails nothing {
+  proved require look_alike(a, b)
+  claim result
+
+  if commands.parse(words) is some(:hint | :more | :rescue | :mend) { return true }
+  prove a.writings() == b.writings()
+  var a_mode = copy mode, b_mode = copy mode
+  respond(edit a, edit a_mode, words) == respond(edit b, edit b_mode, words)
+    and a_mode == b_mode
+    and look_alike(a, b)
+}
+
+fn look_alike(a: Game, b: Game) -> Bool {
+  a.puzzle.printed == b.puzzle.printed and a.moves == b.moves and a.ruled_out == b.ruled_out
 }

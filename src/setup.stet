@@ -32,6 +32,8 @@ pub fn Setup.prompt(self) -> Text {
 }
 
 pub fn Setup.respond(edit self, words: [Str]) -> Text {
+  claim never uses Puzzle.is_right  // The solution stays a secret here too.
+
   match words {
     ["help" | "commands" | "?"] => instructions
     ["show"] => display.printed_grid(@printed())
