@@ -57,6 +57,31 @@ fn run(edit game: Game, edit mode: Mode, command: Command) -> Text {
     mode == :hint(step, :area)
   }
 
+  // **The rescue.** It tells the plan for the game as it is now, and changes nothing.
+  claim before Rescue.describe(told) { rescue.plan(old game) == told }
+  claim if command is :rescue {
+    succeeds and game == old game and match rescue.plan(game) {
+      some(plan) => mode == :rescue(plan) and result.starts_with(plan.describe())
+      none => mode is :play and result == no_mistake
+    }
+  }
+
+  // Mending empties just the squares that the solver was told of, and only if that's still the
+  // plan. It leaves nothing wrong, and never touches a right entry.
+  claim if command is :mend {
+    succeeds
+      and if old mode is :rescue(told) and rescue.plan(old game) == told {
+        every square in 0..81 {
+          goes = told.wrong_digits.has(square) or told.wrong_marks.has(square)
+          game.writing(square) == (if goes { :blank } else { (old game).writing(square) })
+            and goes == (old game).is_wrong(square)
+            and not game.is_wrong(square)
+        }
+      } else {
+        game == old game
+      }
+  }
+
   move_count = game.moves.size
   reply = match command {
     :pen(square, digit) => write_digit(edit game, square, digit)
@@ -184,9 +209,11 @@ fn offer(next: Str) -> Text { "Type \"more\" for {next}, or \"back\" to carry on
 
 // ## Rescues
 
+const no_mistake = "There's no mistake in anything that you have written."
+
 fn begin_rescue(game: Game, edit mode: Mode) -> Text {
   mode = :play
-  plan = rescue.plan(game) else return "There's no mistake in anything that you have written."
+  plan = rescue.plan(game) else return no_mistake
   mode = :rescue(plan)
   "{plan.describe()}\nType \"mend\" to empty the wrong squares, or \"back\" to leave them."
 }

@@ -33,6 +33,18 @@ pub fn plan(game: Game) -> Rescue? {
     }
   }
 
+  // Pen is struck out and pencil is rubbed out, the first mistake is among them, and everything
+  // that was written before it is fine.
+  claim if result is some(rescue) {
+    game.is_wrong(rescue.first_square) and every square in 0..81 {
+      is_earlier = game.latest_move(square) is some(at) and at < rescue.first_move
+      rescue.wrong_digits.has(square) == (game.is_wrong(square) and game.writing(square) is :pen(_))
+        and rescue.wrong_marks.has(square)
+          == (game.is_wrong(square) and game.writing(square) is :pencil(_))
+        and not (is_earlier and game.is_wrong(square))
+    }
+  }
+
   first_move = try first_mistake(game)
   wrong = grid.all_squares().filter(square => game.is_wrong(square))
   Rescue {
