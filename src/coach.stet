@@ -3,7 +3,7 @@ part secrecy
 
 import ./commands { Command }
 import ./display
-import ./game { Game, Move }
+import ./game { Game, Move, Writing, max_moves }
 import ./grid { Digit, Placement, Square }
 import ./hints
 import ./rescue { Rescue }
@@ -82,6 +82,32 @@ fn run(edit game: Game, edit mode: Mode, command: Command) -> Text {
       }
   }
 
+  // **The moves.** Only `undo` takes one away, and just the last. One that's allowed is recorded.
+  spec made = (old game).moves
+  claim match command {
+    :pen(square, digit) => game.moves == with_move(old game, square, :pen(digit))
+    :erase(square) => game.moves == with_move(old game, square, :blank)
+    :pencil(square, marks) => game.moves
+      == if (old game).writing(square) is :pen(_) {
+        made
+      } else {
+        with_move(old game, square, :pencil(marks))
+      }
+    :cross(_, _) | :mend => game.moves[..made.size] == made
+    :undo => game.moves == made[..max(made.size - 1, 0)]
+    :show | :moves | :hint | :more | :rescue | :back | :commands => game.moves == made
+  }
+
+  // What's ruled out changes only when a hint is told in full, and grows by just its conclusion.
+  claim if command is :more
+      and old mode is :hint(step, :technique)
+      and gentlest(old game) == step
+      and step.deduction.conclusion is :rule_out(placements) {
+    game.ruled_out == (old game).ruled_out + placements
+  } else {
+    game.ruled_out == (old game).ruled_out
+  }
+
   move_count = game.moves.size
   reply = match command {
     :pen(square, digit) => write_digit(edit game, square, digit)
@@ -116,6 +142,11 @@ fn run(edit game: Game, edit mode: Mode, command: Command) -> Text {
 }
 
 // ## Moves
+
+spec fn with_move(game: Game, square: Square, writing: Writing) -> [Move] {
+  is_allowed = game.puzzle.printed[square] is none and game.moves.size < max_moves
+  if is_allowed { game.moves + [Move { square, writing }] } else { game.moves }
+}
 
 fn play(edit game: Game, move: Move) -> Text {
   game.play(move)

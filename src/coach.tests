@@ -196,6 +196,23 @@ test "what a hint rules out is remembered only once it has been explained" {
   expect solver.mode != first and solver.say("show").contains("Ruled out by hints: r")
 }
 
+test "what a hint ruled out outlasts the moves that led to it" {
+  var solver = Solver(samples.moderate)
+  while solver.game.ruled_out.is_empty() {
+    _ = solver.say("hint")
+    _ = solver.follow_hint()
+  }
+
+  before = copy solver
+  expect before.game.moves.size > 0
+  while solver.say("undo").starts_with("Took back") {}
+  expect solver.game.moves.is_empty() and solver.say("show").contains("Ruled out by hints: r")
+  expect before.game.ruled_out.all(each => not solver.game.trusted_board().allows(each))
+
+  for move in before.game.moves { solver.game.play(move) }
+  expect solver == before
+}
+
 test "hints alone solve hard puzzles, and no easier technique ever applies" {
   var solver = Solver(each(samples.hard))
   while not solver.game.is_solved() {

@@ -24,6 +24,8 @@ pub type Game {
   claim every move in @moves { @puzzle.printed[move.square] is none }
   // No hint has ruled out a right digit.
   claim every placement in @ruled_out { not @puzzle.is_right(placement.square, placement.digit) }
+  // What a hint has ruled out is never forgotten.
+  claim every method { @ruled_out[..old @ruled_out.size] == old @ruled_out }
 
 pub Game is store.Row
 
@@ -116,6 +118,7 @@ pub fn Game.play(edit self, move: Move) fails Refusal {
 
 fn Game.record(edit self, move: Move) {
   proved require @puzzle.printed[move.square] is none
+  claim @moves == old @moves + [move]
   claim every square in 0..81 {
     @writing(square)
       == if square == move.square { move.writing } else { (old self).writing(square) }
@@ -125,7 +128,13 @@ fn Game.record(edit self, move: Move) {
 }
 
 // Returns the move that was taken back.
-pub fn Game.undo(edit self) -> Move? { @moves.pop() }
+pub fn Game.undo(edit self) -> Move? {
+  claim old @moves == if result is some(move) { @moves + [move] } else { [] }
+  claim if result is none { @moves.is_empty() }
+  claim @ruled_out == old @ruled_out
+
+  @moves.pop()
+}
 
 // ## Mistakes
 
@@ -150,6 +159,7 @@ pub fn Game.is_wrong(self, square: Square) -> Bool {
 
 // These moves are let past the quota, so that a rescue always works.
 pub fn Game.erase_mistakes(edit self) {
+  claim @moves[..old @moves.size] == old @moves
   claim every square in 0..81 {
     @writing(square)
       == if (old self).is_wrong(square) { :blank } else { (old self).writing(square) }

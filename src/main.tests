@@ -4,6 +4,7 @@ import server/scenarios {
   checkpoint, day, move_clock, power_loss, send_sigterm, set_disk_fault, start, wait, write_bytes,
 }
 import ./samples
+import ./wording
 
 with scenarios
 
@@ -16,9 +17,9 @@ fn send(connection: Str, line: Str) -> Text {
   write_bytes(connection, "{line}\n", 10s).bytes().utf8_lossy()
 }
 
-// Starts the easy puzzle, and returns the line that resumes it.
-fn start_game(connection: Str) -> Text {
-  _ = send(connection, samples.easy)
+// Starts a game, and returns the line that resumes it.
+fn start_game(connection: Str, printed: Str = samples.easy) -> Text {
+  _ = send(connection, printed)
   (_, rest) = send(connection, "start").cut_text("type: ")
   (rest else panic("the game didn't start")).lines()[0]
 }
@@ -94,6 +95,60 @@ test "whatever fails, a confirmed move is kept" {
     expect was_saved or listing.starts_with("You haven't made a move yet.")
     if reply.starts_with("Move") { expect was_saved }
     if reply.contains("nothing has changed") { expect not was_saved }
+  })
+}
+
+test "whatever fails, an undo or a mend is all or nothing, and is kept if it's confirmed" {
+  (line, confirmation, moves_after) = each(("undo", "Took back", 1), ("mend", "left is right", 4))
+  with_server(() => {
+    resume = start_game("writer")
+    for earlier in ["r1c3 1", "r1c4 2", "rescue"] { _ = send("writer", earlier) }
+    reply = simulate(() => send("writer", line))
+
+    _ = send("reader", resume)
+    moves = send("reader", "moves").count("Move")
+    expect moves == 2 or moves == moves_after
+    if reply.contains(confirmation) { expect moves == moves_after }
+    if reply.contains("nothing has changed") { expect moves == 2 }
+  })
+}
+
+// Follows the hints for the moderate puzzle, and stops at the second level of the first that rules
+// something out.
+fn reach_pointing(connection: Str) {
+  loop {
+    expect send(connection, "hint").starts_with("Look at")
+    if send(connection, "more").starts_with("Try pointing.") { return }
+    lines = send(connection, "more").lines()
+    move = lines.flat_map(line => wording.blanks(line, "So _ is _.")).join(" ")
+    expect send(connection, move).starts_with("Move")
+  }
+}
+
+test "what a hint ruled out outlasts an undo and a power failure" {
+  with_server(() => {
+    resume = start_game("before", samples.moderate)
+    reach_pointing("before")
+    expect send("before", "more").contains("So you can rule out 7 in r2c1 and r2c3.")
+    if each(true, false) { expect send("before", "undo").starts_with("Took back") }
+    shown = send("before", "show")
+    expect shown.contains("Ruled out by hints: r2c1(7) r2c3(7)\r\n")
+
+    power_loss()
+    start([])
+    expect send("after", resume).ends_with("row 1> Welcome back.\r\n{shown}")
+  })
+}
+
+test "a hint isn't told in full until what it rules out has been saved" {
+  with_server(() => {
+    _ = start_game("a", samples.moderate)
+    reach_pointing("a")
+    set_disk_fault(:full)
+    expect send("a", "more").starts_with("I couldn't save that")
+    expect not send("a", "show").contains("Ruled out")
+    set_disk_fault(:ok)
+    expect send("a", "more").contains("So you can rule out")
   })
 }
 
