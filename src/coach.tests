@@ -1,5 +1,6 @@
 import random
 import ./game as games
+import ./notebook { Action, Notebook }
 import ./samples
 import ./skeptic { Paper }
 import ./textbook
@@ -349,6 +350,14 @@ test "after any commands, a rescue leaves a game that can be finished" (typed: L
   for line in ["rescue", "mend"] { _ = solver.say(line) }
   _ = solver.finish()
   expect solver.game.digits() == samples.grid_of(samples.easy_solution)
+}
+
+test "the moves, the grid and each rescue agree with a plain notebook" (actions: List<Action>) {
+  var solver = Solver(), model = Notebook()
+  for action in actions {
+    for line in model.act(action) { _ = solver.say(line) }
+    model.compare(line => solver.say(line))
+  }
 }
 
 test "every line gets an answer" (line: Text) {

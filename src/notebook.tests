@@ -1,0 +1,161 @@
+// A plain model of the easy puzzle's moves and rescues, written from README.md and NOTES.md. It
+// shares no logic with the coach, and checks only the words that a solver would see.
+import ./samples
+import ./wording { blanks }
+
+// There are few squares and digits, so that moves often meet. r1c1 is printed.
+table Spot | square: Int {
+  r1c1     | 0
+  r1c3     | 2
+  r1c9     | 8
+  r5c5     | 40
+  r9c1     | 72
+}
+
+type Choice = right | wrong | other_wrong
+
+fn Spot.digit(self, choice: Choice) -> Int {
+  (Int(samples.easy_solution[@square] - '1') + Int(choice)) % 9 + 1
+}
+
+fn Spot.digits(self, choices: [Choice]) -> List<Int> {
+  Choice.all.filter(choice => choices.has(choice)).map(choice => @digit(choice)).sorted()
+}
+
+pub type Action =
+  | pen(Spot, Choice)
+  | pencil(Spot, Choice, Choice)
+  | cross(Spot, Choice)
+  | erase(Spot)
+  | undo
+  | mend
+
+// An entry with no digits empties its square.
+data Entry { spot: Spot, digits: List<Int> = [], is_pen: Bool = false }
+
+fn Entry.is_wrong(self) -> Bool { @digits.size > 0 and not @digits.has(@spot.digit(:right)) }
+
+pub type Notebook { entries: List<Entry> = [] }
+
+pub fn Notebook.new() -> Notebook { Notebook {} }
+
+fn Notebook.entry(self, spot: Spot) -> Entry {
+  @entries.last_where(entry => entry.spot == spot) else Entry { spot }
+}
+
+fn Notebook.write(edit self, take entry: Entry) {
+  if entry.spot is not :r1c1 { @entries.push(entry) }
+}
+
+// Takes an action in the model, and returns the lines that ask the coach for the same.
+pub fn Notebook.act(edit self, action: Action) -> List<Text> {
+  match action {
+    :pen(spot, choice) => {
+      @write(Entry { spot, digits: [spot.digit(choice)], is_pen: true })
+      ["{spot.name} {spot.digit(choice)}"]
+    }
+    :pencil(spot, a, b) => {
+      if not @entry(spot).is_pen { @write(Entry { spot, digits: spot.digits([a, b]) }) }
+      ["pencil {spot.name} {spot.digit(a)}{spot.digit(b)}"]
+    }
+    :cross(spot, choice) => {
+      (was, crossed) = (@entry(spot), spot.digit(choice))
+      if not was.is_pen and was.digits.has(crossed) {
+        @write(Entry { spot, digits: was.digits.filter(digit => digit != crossed) })
+      }
+
+      ["cross {spot.name} {crossed}"]
+    }
+    :erase(spot) => {
+      @write(Entry { spot })
+      ["erase {spot.name}"]
+    }
+    :undo => {
+      _ = @entries.pop()
+      ["undo"]
+    }
+    :mend => {
+      for spot in Spot.all {
+        if @entry(spot).is_wrong() { @write(Entry { spot }) }
+      }
+
+      ["rescue", "mend"]
+    }
+  }
+}
+
+pub fn Notebook.compare(self, say: fn(Str) -> Text) {
+  expect say("moves") == @listing()
+  expect say("rescue") == @rescue()
+  @check_grid(say("show").lines())
+}
+
+fn Notebook.listing(self) -> Text {
+  var lines = List<Text>()
+  for at, entry in @entries {
+    what = if entry.is_pen {
+      "{entry.digits[0]} in {entry.spot.name}"
+    } else if entry.digits.is_empty() {
+      "{entry.spot.name} emptied"
+    } else {
+      "{entry.digits.map(digit => "{digit}").join(" or ")} pencilled in {entry.spot.name}"
+    }
+
+    lines.push("Move {at + 1}: {what}")
+  }
+
+  if lines.is_empty() { "You haven't made a move yet." } else { lines.join("\n") }
+}
+
+fn Notebook.rescue(self) -> Text {
+  // A mistake stands if its square has been wrong ever since.
+  stands = List.filled_by(@entries.size, at => {
+    @entries[at..].all(later => later.spot != @entries[at].spot or later.is_wrong())
+  })
+
+  first = stands.find(true) else return "There's no mistake in anything that you have written."
+  var text = "You first went wrong at move {first + 1}, in {@entries[first].spot.name}.\n"
+  if @names(entry => entry.is_wrong() and entry.is_pen) is some(names) {
+    text.add("Strike out what's in pen in {names}.\n")
+  }
+
+  if @names(entry => entry.is_wrong() and not entry.is_pen) is some(names) {
+    text.add("Rub out the pencil marks in {names}.\n")
+  }
+
+  kept =
+    @names(entry => entry.digits.size > 0 and not entry.is_wrong() and @entries[first..].has(entry))
+  text.add(
+    kept.map(names => "Of your later entries, you can keep {names}.")
+      else "There's no later entry to keep."
+  )
+  """
+    {text} Everything earlier is fine.
+    Type "mend" to empty the wrong squares, or "back" to leave them.
+    """
+}
+
+fn Notebook.names(self, holds: fn(Entry) -> Bool) -> Text? {
+  var names: List<Text> = Spot.all.filter(spot => holds(@entry(spot))).map(spot => copy spot.name)
+  last = try names.pop()
+  if names.is_empty() { last } else { "{names.join(", ")} and {last}" }
+}
+
+fn Notebook.check_grid(self, lines: [Str]) {
+  var squares = samples.easy.char_list().map(c => if c == '.' { "{c}" } else { "[{c}]" })
+  var marks = List<Text>()
+  for spot in Spot.all {
+    entry = @entry(spot)
+    digits = entry.digits.map(digit => "{digit}").join(",")
+    if entry.is_pen {
+      squares[spot.square] = digits
+    } else if digits != "" {
+      squares[spot.square] = "*"
+      marks.push("{spot.name}({digits})")
+    }
+  }
+
+  rows = lines.filter(line => line.starts_with("r")).map(line => line[2..].replace("|", ""))
+  expect rows.join(" ").words().list().join(" ") == squares.join(" ")
+  expect lines.flat_map(line => blanks(line, "* Pencil marks: _")).join("") == marks.join(" ")
+}
