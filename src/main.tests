@@ -1,4 +1,5 @@
 // These tests run the real main on a simulated network, disk and clock.
+import net
 import tasks
 import server/scenarios {
   checkpoint, day, move_clock, power_loss, send_sigterm, set_disk_fault, start, wait, write_bytes,
@@ -208,5 +209,92 @@ test "a game is forgotten 90 days after its last move" {
     expect send("b", resume).contains("row 1> Welcome back.")
     let_days_pass(2)
     expect send("a", "show").contains("no game") and send("c", resume).contains("no game")
+  })
+}
+
+// ## Wrong codes
+
+// A scene's callers are all local, and those are never slowed. This makes them one public address.
+type PublicCallers {}
+
+PublicCallers is Net {
+  fn peer_key(self, _connection: net.Conn) -> net.PeerKey? {
+    net.PeerKey { network: 1, subnet: 1, is_public: true }
+  }
+
+  forward listen, listen_as, accept, connect, connect_public, read, read_some, peek
+  forward write, write_pieces, write_counted, write_some, bytes_written, unacked_bytes
+  forward wait_for_any, wait_for_close, cancel_on_close, shutdown, cancel_holder, close
+  forward reset_on_close, is_open, keep_open, attach_to_task
+}
+
+fn with_public_server(scenario: fn()) {
+  scenarios.run(
+    () => {
+      with Net = PublicCallers {} { main() }
+    },
+    settings: ["--listen", "127.0.0.1:8090"],
+    scenario,
+  )
+}
+
+const wrong_code = "resume bbbb-bbbb-bbbb"
+
+// Sends them all at once, so that no try is earned back between them.
+fn guess(connection: Str, count: Int) -> Text {
+  send(connection, List.filled(count, wrong_code).join("\n"))
+}
+
+test "a public address is slowed after 30 wrong codes, even on a new connection" {
+  with_public_server(() => {
+    resume = start_game("owner")
+    replies = guess("guesser", 35)
+    expect replies.count("no game") == 30 and replies.count("too many wrong codes") == 5
+
+    // A right guess is refused like a wrong one, but a game that's open carries on.
+    expect send("guesser", resume) == send("guesser", wrong_code)
+    expect send("again", resume).ends_with("try again in a minute.\r\nrow 1> ")
+    expect send("owner", "r1c3 4").starts_with("Move 1")
+
+    wait(1m)
+    expect send("again", resume).starts_with("Welcome back.")
+  })
+}
+
+test "wrong codes from several connections at once share the 30 tries" {
+  with_public_server(() => {
+    for i in 0..3 { _ = send("guesser-{i}", "") }
+    replies = simulate(only: [], () => tasks.map_index(3, i => guess("guesser-{i}", 12))).join("")
+    expect replies.count("no game") == 30 and replies.count("too many wrong codes") == 6
+  })
+}
+
+test "a right code neither uses a try nor wins any back" {
+  with_public_server(() => {
+    resume = start_game("a")
+    expect guess("a", 29).count("no game") == 29
+    for _ in 0..3 { expect send("a", resume).starts_with("Welcome back.") }
+    expect guess("a", 3).count("no game") == 1
+  })
+}
+
+test "a local address isn't slowed" {
+  with_server(() => { expect guess("a", 35).count("no game") == 35 })
+}
+
+test "a code that's missing, cut short or too long opens no game, and leaves this one open" {
+  with_server(() => {
+    resume = start_game("a")
+    for line in [
+      "resume",
+      "resume -",
+      "resume é",
+      resume[..resume.size - 1],
+      resume + "b".repeat(1_000),
+    ] {
+      expect send("a", line).starts_with("I have no game")
+    }
+
+    expect send("a", "r1c3 4").starts_with("Move 1")
   })
 }
