@@ -92,3 +92,10 @@ pub fn list(items: [Text], conjunction: Str) -> Text {
 pub fn digit_list(digits: [Digit], conjunction: Str) -> Text {
   list(digits.map(digit => "{digit}"), conjunction)
 }
+
+test "wrapping a long list of squares loses no word" {
+  line = "Strike out {list(List.filled_by(each(1..=81), square => grid.name(square)), "and")}."
+  wrapped = for_terminal(line)
+  expect wrapped.lines().all(part => part.size <= 72)
+  expect wrapped.replace("\r\n", " ") == "{line} "
+}

@@ -61,6 +61,10 @@ pub spec fn House.has(self, square: Square) -> Bool {
 
 // Two squares see each other if they share a house.
 pub fn sees(a: Square, b: Square) -> Bool {
+  // Every proof about sudoku rests on this, so it's said again without `house_of`.
+  spec shares_box = a / 9 / 3 == b / 9 / 3 and a % 9 / 3 == b % 9 / 3
+  claim result == (a != b and (a / 9 == b / 9 or a % 9 == b % 9 or shares_box))
+
   a != b and (a / 9 == b / 9 or a % 9 == b % 9 or house_of(:box, a) == house_of(:box, b))
 }
 

@@ -8,10 +8,15 @@ import tasks
 import server/listener
 import server/saved_state
 import ./coach
+import ./game
+import ./grid
 import ./hints
 import ./state { database }
 import ./talk
 import ./techniques
+
+// **One solution.** No game is ever begun with any other puzzle.
+claim before game.Game.new(puzzle) { grid.has_only(puzzle.printed, puzzle.answers()) }
 
 // Nothing works out a hint or tells its digit, but the dialogue that's proved to go by levels.
 claim never uses techniques.gentlest_step except [coach.name_area, coach.continue_hint]

@@ -20,6 +20,12 @@ pub type Setup {
   squares: List<Digit?> = [],
   pub readonly checked: Puzzle? = none,  // the nine rows, if they have exactly one solution
 } where squares.size % 9 == 0 and squares.size <= 81
+  // The puzzle that's ready to start is never left over from rows that have since been corrected.
+  claim if @checked is some(ready) {
+    @squares.size == 81
+      and (every square in 0..81 { ready.printed[square] == @squares[square] })
+      and grid.has_only(ready.printed, ready.answers())
+  }
 
 pub fn Setup.new() -> Setup { Setup {} }
 

@@ -25,6 +25,19 @@ test "a corrected row is checked again" {
   expect setup.checked == samples.puzzle_of(samples.easy)
 }
 
+test "rows can be typed by number, and correcting one leaves the others" {
+  var setup = Setup()
+  mistyped = each(0..9)
+  for row in 0..9 {
+    typed = if row == mistyped { "11......." } else { samples.easy[row * 9..row * 9 + 9] }
+    _ = setup.say("row {row + 1} {typed}")
+  }
+
+  expect setup.checked is none
+  _ = setup.say("row {mistyped + 1} {samples.easy[mistyped * 9..mistyped * 9 + 9]}")
+  expect setup.checked == samples.puzzle_of(samples.easy)
+}
+
 test "a line that isn't a row changes nothing" {
   var setup = Setup()
   line = each("53..7...", "53..7.....", "hello", "row 2 53..7....", "row 0 53..7....", "row 1 5")
