@@ -12,7 +12,6 @@ pub fn hints_ignore_slips(edit a: Game, edit b: Game) -> Bool {
 
   claim result
 
-  prove a.trusted_board().digits == b.trusted_board().digits
   prove a.trusted_board() == b.trusted_board()
   var a_mode = Mode.play, b_mode = Mode.play
   name_area(a, edit a_mode) == name_area(b, edit b_mode)

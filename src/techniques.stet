@@ -129,9 +129,8 @@ proof fn every_need_is_searched(need: Need) {
 
   match need {
     :digit_for(square) => {
-      box = grid.house_of(:box, square)
-      prove boxes[box.index] == box
-      prove square_needs(box).has(need)
+      // A square is searched with the rest of its box.
+      prove square_needs(grid.house_of(:box, square)).has(need)
     }
     :place_for(digit, house) => {
       prove digit_needs(house)[digit - 1] == need
