@@ -214,6 +214,18 @@ test "what a hint ruled out outlasts the moves that led to it" {
   expect solver == before
 }
 
+test "what a hint ruled out is shown until its square has a digit in pen" {
+  var solver = Solver()
+  solver.game.remember_ruled_out([
+    Placement { square: 2, digit: 2 },
+    Placement { square: 2, digit: 1 },
+  ])
+  _ = solver.say("pencil r1c3 14")
+  expect solver.say("show").ends_with("Ruled out by hints: r1c3(1,2)")
+  _ = solver.say("r1c3 {each(1, 4)}")
+  expect not solver.say("show").contains("Ruled out")
+}
+
 test "hints alone solve hard puzzles, and no easier technique ever applies" {
   var solver = Solver(each(samples.hard))
   while not solver.game.is_solved() {

@@ -176,6 +176,15 @@ test "a hint begins again if another connection has made its move" {
   })
 }
 
+test "a hint doesn't carry over into another game of the same puzzle" {
+  with_server(() => {
+    other = start_game("b")
+    _ = start_game("a")
+    for line in ["hint", "more", other] { _ = send("a", line) }
+    expect send("a", "more").starts_with("There's no hint under way.")
+  })
+}
+
 test "a rescue doesn't mend a mistake that it hasn't shown" {
   with_server(() => {
     _ = send("b", start_game("a"))
@@ -192,6 +201,16 @@ test "a solver can think for hours without being cut off" {
     _ = start_game("a")
     wait(5h, jumps: 10)
     expect send("a", "r1c3 4").starts_with("Move 1")
+  })
+}
+
+test "six hours of silence end the connection, but not the game" {
+  with_server(() => {
+    resume = start_game("a")
+    wait(6h + 5m, jumps: 10)
+    goodbye = write_bytes("a", "", 5s)
+    expect goodbye.bytes().contains("It's been quiet") and goodbye.is_closed()
+    expect send("b", resume).contains("Welcome back.")
   })
 }
 
