@@ -43,6 +43,7 @@ fn run(edit game: Game, edit mode: Mode, command: Command) -> Text {
   // **A little at a time.** The reasoning is only told to a solver who has heard the technique and
   // asks for more, and the technique only to one who has heard the area.
   claim if hints.reasoning called { command is :more and old mode is :hint(_, :technique) }
+  claim if hints.technique called { command is :more and old mode is :hint(_, :area) }
   claim if mode is :hint(step, :technique) {
     mode == old mode or (command is :more and old mode == :hint(step, :area))
   }
@@ -182,15 +183,19 @@ fn cross_out(edit game: Game, square: Square, crossed: [Digit]) -> Text {
 
 spec fn gentlest(game: Game) -> Step? { techniques.gentlest_step(game.trusted_board()) }
 
+const caution: Text = "A digit that you've written is wrong, and \"rescue\" will find it. "
+  + "My hints treat any such square as empty.\n"
+
 fn begin_hint(game: Game, edit mode: Mode) -> Text {
-  caution = if game.has_wrong_digit() {
-    "A digit that you've written is wrong, and \"rescue\" will find it. "
-      + "My hints treat any such square as empty.\n"
-  } else {
-    ""
+  // The caution is the same wherever the wrong digit is, and pencil marks never bring it on.
+  spec has_slipped = any square in 0..81 {
+    game.writing(square) is :pen(_) and game.is_wrong(square)
   }
 
-  "{caution}{name_area(game, edit mode)}"
+  claim last name_area returned area and result == if has_slipped { caution + area } else { area }
+
+  area = name_area(game, edit mode)
+  if game.has_wrong_digit() { caution + area } else { area }
 }
 
 fn name_area(game: Game, edit mode: Mode) -> Text {
