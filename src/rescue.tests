@@ -39,3 +39,9 @@ test "a mistake that was mended doesn't count" {
 test "a wrong digit is traced back to the crossing out that led to it" {
   expect first_wrong_move(["pencil r1c3 14", "cross r1c3 4", "r1c4 2", "r1c3 1"]) == 2
 }
+
+test "crossing out a square's last pencil mark doesn't hide the mistake" {
+  expect first_wrong_move(["pencil r1c3 14", "cross r1c3 4", "cross r1c3 1"]) == 2
+  expect first_wrong_move(["pencil r1c3 14", "cross r1c3 4", "r1c4 2", "cross r1c3 1"]) == 2
+  expect first_wrong_move(["pencil r1c3 14", "cross r1c3 14"]) == 2
+}
