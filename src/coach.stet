@@ -83,6 +83,24 @@ fn run(edit game: Game, edit mode: Mode, command: Command) -> Text {
       }
   }
 
+  // A mistake is never hidden from a rescue. It stays until the solver writes its square afresh,
+  // erases it, undoes a move or mends.
+  claim every square in 0..81 {
+    if (old game).is_wrong(square) and not game.is_wrong(square) {
+      match command {
+        :pen(changed, _) | :pencil(changed, _) | :erase(changed) => changed == square
+        :undo | :mend => true
+        else => false
+      }
+    }
+  }
+
+  // Crossing out a square's true digit is always a mistake, and crossing out another never is.
+  claim if command is :cross(square, crossed) and game.moves != (old game).moves {
+    game.is_wrong(square)
+      == ((old game).is_wrong(square) or crossed.has(game.puzzle.answers()[square]))
+  }
+
   // **The moves.** Only `undo` takes one away, and just the last. One that's allowed is recorded.
   spec made = (old game).moves
   claim match command {
