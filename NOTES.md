@@ -22,6 +22,7 @@
 - Hints ignore all pencil marks, even right ones. They treat a square with a wrong digit as empty, and say that there is one, but not where.
 - A hint may only rule digits out. Once it has been told in full, later hints build on it and `show` lists it, even if moves are then undone.
 - Only `more` goes deeper into a hint. Asking for help again goes back to the area. A move or a `resume` ends a hint or a rescue.
+- Crossing out a square's last pencil mark doesn't erase it. That leaves the square no digit, which is a mistake.
 - A mistake that has been put right or erased doesn't count. A square that went from one mistake to another counts from the first.
 - `mend` makes one move for each square that it empties, and `undo` takes them back one at a time.
 - Several connections may share a game. If one changes what another's hint or rescue would say, that hint or rescue begins again.

@@ -189,12 +189,16 @@ fn write_digit(edit game: Game, square: Square, digit: Digit) -> Text {
 
 fn cross_out(edit game: Game, square: Square, crossed: [Digit]) -> Text {
   :pencil(marks) = game.writing(square) else return "{grid.name(square)} has no pencil marks."
+  if marks.is_empty() {
+    return "Every pencil mark in {grid.name(square)} is already crossed out."
+  }
+
   if not crossed.all(mark => marks.has(mark)) {
     return "The pencil marks in {grid.name(square)} are {display.digit_list(marks, "and")}."
   }
 
   left = marks.filter(mark => not crossed.has(mark))
-  play(edit game, Move { square, writing: if left.is_empty() { :blank } else { :pencil(left) } })
+  play(edit game, Move { square, writing: :pencil(left) })
 }
 
 // ## Hints

@@ -42,7 +42,7 @@ test "in every square, the reply to a move says only what can be seen on the pap
     for digit in 1..=9 {
       var solver = copy fresh
       expect solver.say("pencil {name} {digit}") == "Move 1: {digit} pencilled in {name}."
-      expect solver.say("cross {name} {digit}") == "Move 2: {name} emptied."
+      expect solver.say("cross {name} {digit}") == "Move 2: every mark crossed out in {name}."
 
       twin = grid.all_squares().first_where(other => {
         fresh.game.puzzle.printed[other] == digit and textbook.are_neighbors(square, other)
@@ -100,7 +100,10 @@ test "pencil marks are shown, and crossed out one by one" {
   expect solver.say("cross r1c3 9") == "The pencil marks in r1c3 are 1, 2 and 4."
   expect solver.say("cross r1c3 4") == "Move 2: 1 or 2 pencilled in r1c3."
   expect solver.say("show").ends_with("* Pencil marks: r1c3(1,2)")
-  expect solver.say("cross r1c3 12") == "Move 3: r1c3 emptied."
+  expect solver.say("cross r1c3 12") == "Move 3: every mark crossed out in r1c3."
+  expect solver.say("show").ends_with("* Pencil marks: r1c3(none)")
+  expect solver.say("cross r1c3 1") == "Every pencil mark in r1c3 is already crossed out."
+  expect solver.say("erase r1c3") == "Move 4: r1c3 emptied."
   expect solver.say("cross r1c3 1") == "r1c3 has no pencil marks."
 }
 

@@ -53,7 +53,8 @@ fn written_grid(printed: Grid, writings: [Writing], hinted: [Placement]) -> Text
 }
 
 fn square_with(square: Square, digits: [Digit]) -> Text {
-  "{grid.name(square)}({digits.map(digit => "{digit}").join(",")})"
+  listed = if digits.is_empty() { "none" } else { digits.map(digit => "{digit}").join(",") }
+  "{grid.name(square)}({listed})"
 }
 
 // Each of the 81 squares is three characters wide.
@@ -73,6 +74,7 @@ pub fn move(made: Move) -> Text {
   square = grid.name(made.square)
   match made.writing {
     :pen(digit) => "{digit} in {square}"
+    :pencil([]) => "every mark crossed out in {square}"
     :pencil(digits) => "{digit_list(digits, "or")} pencilled in {square}"
     :blank => "{square} emptied"
   }

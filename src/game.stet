@@ -8,7 +8,7 @@ import ./puzzle { Puzzle }
 pub const max_moves = 2_000
 
 // What the solver has written in a square. Pencil marks are all the digits that they still think
-// possible there.
+// possible there. So a square whose marks are all crossed out is wrong, where a blank one isn't.
 pub type Writing = blank | pen(Digit) | pencil(List<Digit>)
 
 // A move replaces whatever was written in its square.

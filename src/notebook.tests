@@ -30,10 +30,13 @@ pub type Action =
   | undo
   | mend
 
-// An entry with no digits empties its square.
-data Entry { spot: Spot, digits: List<Int> = [], is_pen: Bool = false }
+type Tool = pen | pencil | eraser
 
-fn Entry.is_wrong(self) -> Bool { @digits.size > 0 and not @digits.has(@spot.digit(:right)) }
+data Entry { spot: Spot, digits: List<Int> = [], tool: Tool = :eraser }
+
+fn Entry.is_wrong(self) -> Bool {
+  @tool is not :eraser and not @digits.has(@spot.digit(:right))
+}
 
 pub type Notebook { entries: List<Entry> = [] }
 
@@ -51,17 +54,20 @@ fn Notebook.write(edit self, take entry: Entry) {
 pub fn Notebook.act(edit self, action: Action) -> List<Text> {
   match action {
     :pen(spot, choice) => {
-      @write(Entry { spot, digits: [spot.digit(choice)], is_pen: true })
+      @write(Entry { spot, digits: [spot.digit(choice)], tool: :pen })
       ["{spot.name} {spot.digit(choice)}"]
     }
     :pencil(spot, a, b) => {
-      if not @entry(spot).is_pen { @write(Entry { spot, digits: spot.digits([a, b]) }) }
+      if @entry(spot).tool is not :pen {
+        @write(Entry { spot, digits: spot.digits([a, b]), tool: :pencil })
+      }
+
       ["pencil {spot.name} {spot.digit(a)}{spot.digit(b)}"]
     }
     :cross(spot, choice) => {
       (was, crossed) = (@entry(spot), spot.digit(choice))
-      if not was.is_pen and was.digits.has(crossed) {
-        @write(Entry { spot, digits: was.digits.filter(digit => digit != crossed) })
+      if was.tool is :pencil and was.digits.has(crossed) {
+        @write(Entry { ..was, digits: was.digits.filter(digit => digit != crossed) })
       }
 
       ["cross {spot.name} {crossed}"]
@@ -93,10 +99,12 @@ pub fn Notebook.compare(self, say: fn(Str) -> Text) {
 fn Notebook.listing(self) -> Text {
   var lines = List<Text>()
   for at, entry in @entries {
-    what = if entry.is_pen {
+    what = if entry.tool is :pen {
       "{entry.digits[0]} in {entry.spot.name}"
-    } else if entry.digits.is_empty() {
+    } else if entry.tool is :eraser {
       "{entry.spot.name} emptied"
+    } else if entry.digits.is_empty() {
+      "every mark crossed out in {entry.spot.name}"
     } else {
       "{entry.digits.map(digit => "{digit}").join(" or ")} pencilled in {entry.spot.name}"
     }
@@ -115,11 +123,11 @@ fn Notebook.rescue(self) -> Text {
 
   first = stands.find(true) else return "There's no mistake in anything that you have written."
   var text = "You first went wrong at move {first + 1}, in {@entries[first].spot.name}.\n"
-  if @names(entry => entry.is_wrong() and entry.is_pen) is some(names) {
+  if @names(entry => entry.is_wrong() and entry.tool is :pen) is some(names) {
     text.add("Strike out what's in pen in {names}.\n")
   }
 
-  if @names(entry => entry.is_wrong() and not entry.is_pen) is some(names) {
+  if @names(entry => entry.is_wrong() and entry.tool is :pencil) is some(names) {
     text.add("Rub out the pencil marks in {names}.\n")
   }
 
@@ -147,11 +155,11 @@ fn Notebook.check_grid(self, lines: [Str]) {
   for spot in Spot.all {
     entry = @entry(spot)
     digits = entry.digits.map(digit => "{digit}").join(",")
-    if entry.is_pen {
+    if entry.tool is :pen {
       squares[spot.square] = digits
-    } else if digits != "" {
+    } else if entry.tool is :pencil {
       squares[spot.square] = "*"
-      marks.push("{spot.name}({digits})")
+      marks.push(if digits == "" { "{spot.name}(none)" } else { "{spot.name}({digits})" })
     }
   }
 
