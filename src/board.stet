@@ -88,6 +88,10 @@ pub spec fn Board.admits(self, solution: FullGrid) -> Bool {
 
 pub fn Board.new(digits: Grid) -> Board {
   claim result.digits == digits
+  claim every placement: Placement {
+    result.allows(placement) != grid.is_blocked(digits, placement)
+  }
+
   claim every solution: FullGrid {
     if grid.solves(solution, digits) { result.admits(solution) }
   }

@@ -89,6 +89,12 @@ fn Game.right_digits(self) -> Grid {
 pub fn Game.trusted_board(self) -> Board {
   claim result.digits == @right_digits() and result.admits(@puzzle.answers())
 
+  // **No peeking.** Only a digit on the board, or a hint that was told, shuts a placement out.
+  claim every placement: Placement {
+    result.allows(placement)
+      == not (grid.is_blocked(result.digits, placement) or @ruled_out.has(placement))
+  }
+
   board_from(@right_digits(), @ruled_out)
 }
 

@@ -73,6 +73,13 @@ pub fn clash(a: Placement, b: Placement) -> Bool {
   if a.digit == b.digit { sees(a.square, b.square) } else { a.square == b.square }
 }
 
+// A placement is blocked if its square has another digit, or it sees the same one.
+pub spec fn is_blocked(digits: Grid, placement: Placement) -> Bool {
+  any square in 0..81 {
+    digits[square] is some(digit) and clash(Placement { square, digit }, placement)
+  }
+}
+
 // The rule of sudoku: no house has the same digit twice.
 pub spec fn is_solved(digits: FullGrid) -> Bool {
   every a in 0..81 {
