@@ -58,6 +58,15 @@ fn run(edit game: Game, edit mode: Mode, command: Command) -> Text {
     mode == :hint(step, :area)
   }
 
+  // Nothing is added to a hint's words here, where the proofs in secrecy.stet wouldn't see it.
+  claim if command is :hint {
+    succeeds and last begin_hint returned told and result == told
+  }
+
+  claim if command is :more {
+    succeeds and last continue_hint returned told and result == told
+  }
+
   // **The rescue.** It tells the plan for the game as it is now, and changes nothing.
   claim before Rescue.describe(told) { rescue.plan(old game) == told }
   claim if command is :rescue {
@@ -100,6 +109,9 @@ fn run(edit game: Game, edit mode: Mode, command: Command) -> Text {
     game.is_wrong(square)
       == ((old game).is_wrong(square) or crossed.has(game.puzzle.answers()[square]))
   }
+
+  // **Printed digits.** No command swaps the game for one with another puzzle.
+  claim game.puzzle == (old game).puzzle
 
   // **The moves.** Only `undo` takes one away, and just the last. One that's allowed is recorded.
   spec made = (old game).moves
