@@ -28,4 +28,4 @@
 - Several connections may share a game. If one changes what another's hint or rescue would say, that hint or rescue begins again.
 - Capitals don't matter, and a line that isn't understood changes nothing and leaves the connection open.
 - A game is kept for 90 days after its last change. Rows that were typed before `start` aren't saved.
-- A game takes 2,000 moves, though `mend` always works. An address may start 200 games a day, and a public one is slowed after 30 wrong codes: until it earns another try, even a right code is refused. A line over 1,024 bytes, or six hours of silence, ends the connection.
+- A game takes 2,000 moves, though `mend` always works. An address may start 200 games a day, and a public one is slowed after 30 wrong codes: until it earns another try, even a right code is refused. A line over 1,024 bytes, one that's left half sent for ten minutes, or six hours of silence ends the connection.

@@ -73,6 +73,23 @@ test "each solver has a game of their own" {
   })
 }
 
+// secrecy.stet proves this of the other commands.
+test "start, resume, new and quit don't say whether anything is wrong" {
+  move = each("r1c3 4", "r1c3 1", "pencil r1c3 14", "pencil r1c3 12")
+  with_server(() => {
+    resume = start_game("a")
+    way_back = "To come back to this game later, type: {resume}\r\n"
+    instructions = send("b", "help").cut_text("row 1> ").1 else panic("there's no prompt")
+    expect send("a", move).starts_with("Move 1")
+    shown = send("a", "show")
+
+    expect send("a", "start") == "This game has already started.\r\nplay> "
+    expect send("a", "new") == "{way_back}{instructions}"
+    expect send("a", resume) == "Welcome back.\r\n{shown}"
+    expect send("a", "quit") == "{way_back}Goodbye.\r\n"
+  })
+}
+
 test "moves that are made in one game at once are all kept" {
   with_server(() => {
     resume = start_game("owner")
@@ -164,6 +181,19 @@ test "with a full disk, a move is refused and the grid can still be seen" {
   })
 }
 
+test "a game's code never reaches the log, even when the disk fails" {
+  with_server(() => {
+    since = checkpoint()
+    resume = start_game("a")
+    set_disk_fault(each(:full, :error, :slow(1m)))
+    for line in ["r1c3 4", "show", resume, "{resume}b", "quit"] { _ = send("a", line) }
+
+    wait(5m)
+    code = resume.trim_prefix("resume ")
+    expect since.places_reached(code) == [] and since.places_reached(code.replace("-", "")) == []
+  })
+}
+
 test "a hint begins again if another connection has made its move" {
   with_server(() => {
     _ = send("b", start_game("a"))
@@ -211,6 +241,16 @@ test "six hours of silence end the connection, but not the game" {
     goodbye = write_bytes("a", "", 5s)
     expect goodbye.bytes().contains("It's been quiet") and goodbye.is_closed()
     expect send("b", resume).contains("Welcome back.")
+  })
+}
+
+test "a line has ten minutes to be finished" {
+  (pause, is_in_time) = each((9m, true), (11m, false))
+  with_server(() => {
+    _ = start_game("a")
+    _ = write_bytes("a", "r1c3 ", 1s)
+    wait(pause)
+    expect send("a", "4").starts_with(if is_in_time { "Move 1" } else { "\r\nIt's been quiet" })
   })
 }
 
