@@ -19,3 +19,10 @@ pub fn from_typed(words: [Str]) -> Text { words.join("").replace("-", "").lower_
 
 expect with_hyphens("bcdfghjkmnpq") == "bcdf-ghjk-mnpq"
 expect from_typed(["BCDF", "ghjk-mnpq"]) == "bcdfghjkmnpq"
+
+// A code is all that keeps a stranger out of a game.
+test "a code can have any of twenty letters in each of twelve places, and doesn't repeat" {
+  drawn = List.filled_by(1_000, _ => random())
+  expect Set.of(drawn).size == 1_000 and drawn.all(code => code.size == 12)
+  for at in 0..12 { expect Set.of(drawn.map(code => code[at])).size == 20 }
+}

@@ -3,6 +3,7 @@ import net
 import tasks
 import server/scenarios {
   checkpoint, day, move_clock, power_loss, send_sigterm, set_disk_fault, start, wait, write_bytes,
+  write_bytes_until,
 }
 import ./samples
 import ./wording
@@ -271,14 +272,26 @@ test "a game is forgotten 90 days after its last move" {
   })
 }
 
-// ## Wrong codes
+// ## Limits for each address
 
-// A scene's callers are all local, and those are never slowed. This makes them one public address.
+// A scene's callers are all local, and those are never slowed. This makes them one public address,
+// which a test can change.
+shared port Whereabouts = Address { network, move_away }
+
+type Address { number: u32 = 1 }
+
+fn Address.network(self) -> u32 { @number }
+
+fn Address.move_away(edit self) { @number += 1 }
+
+with Whereabouts = Address {}
+
 type PublicCallers {}
 
 PublicCallers is Net {
   fn peer_key(self, _connection: net.Conn) -> net.PeerKey? {
-    net.PeerKey { network: 1, subnet: 1, is_public: true }
+    network = Whereabouts.network()
+    net.PeerKey { network, subnet: u64(network), is_public: true }
   }
 
   forward listen, listen_as, accept, connect, connect_public, read, read_some, peek
@@ -295,6 +308,17 @@ fn with_public_server(scenario: fn()) {
     settings: ["--listen", "127.0.0.1:8090"],
     scenario,
   )
+}
+
+test "an address that has started its 200 games doesn't stop another from starting one" {
+  with_public_server(() => {
+    lines = "new\n{samples.easy}\nstart\n".repeat(201)
+    replies = write_bytes_until("busy", lines, 1m, reply => reply.contains("a great many"))
+    expect replies.bytes().utf8_lossy().count("Squares are named") == 200
+
+    Whereabouts.move_away()
+    expect start_game("other").starts_with("resume ")
+  })
 }
 
 const wrong_code = "resume bbbb-bbbb-bbbb"
