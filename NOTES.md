@@ -2,10 +2,12 @@
 
 ## Open questions
 - **Is a pencil mark a promise?** A square's marks are read as all the digits that the solver still thinks possible there, so marks that leave out the square's digit are a mistake. Someone who pencils only some of the possibilities will have those reported by a rescue.
-- **Is a lucky guess a guess?** The coach can't know why a digit was written. A right digit in pen counts as settled: hints build on it, and a rescue keeps it.
+- **Is a lucky guess a guess?** The coach can't know why a digit was written. A right digit in pen counts as settled: hints build on it, and a rescue keeps it. What those hints ruled out stays so even if the digit is undone. The alternative is to build only on digits that the coach's own techniques reach.
+- **Should hints build on right pencil marks?** They don't, so a hint may rule out a digit that the solver has already crossed out, though their marks show a single. Building on them would also build on lucky crossings-out.
 - **How much may a rescue give away?** It names squares and moves, and never a digit. But a solver who learns that one of two possibilities was wrong, or that crossing one out was, can work out the digit.
-- **May a solver test a guess?** The reply to a move gives nothing away. But a hint's first level says whether any digit in pen is wrong, so writing one and asking for help tells you whether it's right.
+- **May a solver test a guess?** The reply to a move gives nothing away. But a hint's first level says whether any digit in pen is wrong, so writing one and asking for help tells you whether it's right. Dropping that caution wouldn't stop it: a right digit can change the area that's named, and a rescue tells too. The coach would have to build on nothing that the solver wrote.
 - **Should a game outlive its connection?** The spec doesn't say. The order of the moves can't be read back from the paper, and a rescue needs it, so games are saved.
+- **Will strangers be able to reach it?** The limits suit a household or a club. One address that fills its 200 games with 2,000 moves each adds some 50 MB of memory a day, which is kept for 90 days, and once memory is short nobody's move can be saved. Each move also saves its whole game again. A public server would want lower limits, or its games on disk.
 
 ## What must always hold
 1. I only ever play a puzzle that has exactly one solution.
