@@ -3,6 +3,7 @@
 import ./display
 import ./grid { Digit, Grid }
 import ./puzzle { Puzzle }
+import ./rows { how_to_correct }
 
 pub const instructions = """
   Type the printed digits a row at a time, with a dot for each empty
@@ -43,33 +44,14 @@ pub fn Setup.respond(edit self, words: [Str]) -> Text {
   match words {
     ["help" | "commands" | "?"] => instructions
     ["show"] => display.printed_grid(@printed())
-    ["row", number, ..] => @retype_row(number, words[2..].join(""))
-    else => @add_squares(words.join(""))
+    else => @type_rows(words) catch misfit { misfit.describe() }
   }
 }
 
-fn Setup.add_squares(edit self, typed: Str) -> Text {
-  squares = grid.parse_squares(typed)
+fn Setup.type_rows(edit self, words: [Str]) -> Text {
+  typed = rows.parse(words, @row_count())
     else return "I didn't follow that, and the game hasn't started yet. Type \"help\"."
-  if squares.size == 81 { return @set_squares(squares) }
-  if @row_count() == 9 { return "I have all nine rows. {how_to_correct}" }
-  if squares.size != 9 { return wrong_length(squares.size) }
-  @set_squares(@squares + squares)
-}
-
-fn Setup.retype_row(edit self, number: Str, typed: Str) -> Text {
-  row = grid.parse_digit(number) else return how_to_correct
-  squares = grid.parse_squares(typed) else return how_to_correct
-  if squares.size != 9 { return wrong_length(squares.size) }
-  if row == @row_count() + 1 { return @set_squares(@squares + squares) }
-  if row > @row_count() { return "Row {@row_count() + 1} comes first." }
-  @set_squares(@squares[..row * 9 - 9] + squares + @squares[row * 9..])
-}
-
-const how_to_correct = "You can correct a row like this: row 3 .98....6."
-
-fn wrong_length(size: Int) -> Text {
-  "A row has nine squares, and that had {size}. Please try again."
+  @set_squares(rows.overwrite(@squares, typed.start, typed.squares))
 }
 
 fn Setup.set_squares(edit self, take squares: List<Digit?>) -> Text {
