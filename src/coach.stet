@@ -113,7 +113,8 @@ fn run(edit game: Game, edit mode: Mode, command: Command) -> Text {
   // **Printed digits.** No command swaps the game for one with another puzzle.
   claim game.puzzle == (old game).puzzle
 
-  // **The moves.** Only `undo` takes one away, and just the last. One that's allowed is recorded.
+  // **The moves.** One that's allowed is recorded. Only `undo` takes any away, and just the last,
+  // or the whole of the copy that it came from.
   spec made = (old game).moves
   claim match command {
     :pen(square, digit) => game.moves == with_move(old game, square, :pen(digit))
@@ -125,9 +126,13 @@ fn run(edit game: Game, edit mode: Mode, command: Command) -> Text {
         with_move(old game, square, :pencil(marks))
       }
     :cross(_, _) | :mend => game.moves[..made.size] == made
-    :undo => game.moves == made[..max(made.size - 1, 0)]
+    :undo =>
+      game.moves == made[..(old game).copy_of(made.size - 1)?.start else max(made.size - 1, 0)]
     :show | :moves | :hint | :more | :rescue | :back | :commands => game.moves == made
   }
+
+  // A move that stays is still part of the same copy, if any, and no command here makes a copy.
+  claim every at in 0..game.moves.size { game.copy_of(at) == (old game).copy_of(at) }
 
   // What's ruled out changes only when a hint is told in full, and grows by just its conclusion.
   claim if command is :more
@@ -151,12 +156,13 @@ fn run(edit game: Game, edit mode: Mode, command: Command) -> Text {
     }
     :cross(square, marks) => cross_out(edit game, square, marks)
     :erase(square) => play(edit game, Move { square, writing: :blank })
-    :undo => {
-      move = game.undo() else return "There's no move to take back."
-      "Took back move {game.moves.size + 1}: {display.move(move)}."
+    :undo => match game.undo() {
+      some(:typed(move)) => "Took back move {game.moves.size + 1}: {display.move(move)}."
+      some(:copied(span)) => "Took back {display.numbered("move", span)}: copied from your paper."
+      none => "There's no move to take back."
     }
     :show => display.game_grid(game)
-    :moves => display.moves(game.moves)
+    :moves => display.moves(game)
     :hint => begin_hint(game, edit mode)
     :more => continue_hint(edit game, edit mode)
     :rescue => begin_rescue(game, edit mode)

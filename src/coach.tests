@@ -92,6 +92,30 @@ test "a game stops taking moves at its quota" {
   expect solver.say("r1c3 4").contains("as many moves as I can keep")
 }
 
+test "undo takes back a whole copy, and only that copy" {
+  var solver = Solver()
+  _ = solver.say("pencil r1c3 12")
+  before = copy solver
+  solver.game.play_copy([
+    Move { square: 2, writing: :pen(1) },
+    Move { square: 3, writing: :pen(6) },
+  ])
+  solver.game.play_copy([Move { square: 3, writing: :blank }])
+  _ = solver.say("r1c6 8")
+  expect solver.say("moves") == """
+    Move 1: 1 or 2 pencilled in r1c3
+    Move 2: 1 in r1c3 (copied)
+    Move 3: 6 in r1c4 (copied)
+    Move 4: r1c4 emptied (copied)
+    Move 5: 8 in r1c6
+    """
+
+  expect solver.say("undo") == "Took back move 5: 8 in r1c6."
+  expect solver.say("undo") == "Took back move 4: copied from your paper."
+  expect solver.say("undo") == "Took back moves 2 to 3: copied from your paper."
+  expect solver == before
+}
+
 // ## Pencil marks
 
 test "pencil marks are shown, and crossed out one by one" {

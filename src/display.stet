@@ -1,6 +1,6 @@
 // Lays out what the coach shows, for a plain terminal.
 import unicode/wrapping
-import ./game { Game, Move, Writing }
+import ./game { Game, Move, Span, Writing }
 import ./grid { Digit, Grid, Placement, Square }
 
 const width = 72
@@ -80,9 +80,20 @@ pub fn move(made: Move) -> Text {
   }
 }
 
-pub fn moves(made: [Move]) -> Text {
-  if made.is_empty() { return "You haven't made a move yet." }
-  List.filled_by(made.size, at => "Move {at + 1}: {move(made[at])}").join("\n")
+pub fn moves(game: Game) -> Text {
+  if game.moves.is_empty() { return "You haven't made a move yet." }
+  lines = List.filled_by(game.moves.size, at => {
+    mark = if game.copy_of(at) is none { "" } else { " (copied)" }
+    "Move {at + 1}: {move(game.moves[at])}{mark}"
+  })
+
+  lines.join("\n")
+}
+
+// Returns "move 3" or "moves 3 to 14", given the noun "move".
+pub fn numbered(noun: Str, span: Span) -> Text {
+  first = span.start + 1
+  if first == span.end { "{noun} {first}" } else { "{noun}s {first} to {span.end}" }
 }
 
 // Joins items as in "a, b and c".

@@ -14,10 +14,19 @@ pub type Writing = blank | pen(Digit) | pencil(List<Digit>)
 // A move replaces whatever was written in its square.
 pub data Move { square: Square, writing: Writing }
 
+// A run of moves, from the position `start` to just before `end`.
+pub data Span { start: Size, end: Size }
+
+pub fn Span.has(self, at: Int) -> Bool { @start <= at < @end }
+
+// What one `undo` takes back.
+pub type Turn = typed(Move) | copied(Span)
+
 pub type Game {
   pub readonly puzzle: Puzzle,
   pub readonly moves: List<Move> = [],
   pub readonly ruled_out: List<Placement> = [],  // by hints that were told in full
+  pub readonly copies: List<Span> = [],          // the moves that came from each copy of the paper
 }
   // **Printed digits.** They're never replaced, and nothing is ever written over one.
   claim every method { @puzzle == old @puzzle }
@@ -26,6 +35,9 @@ pub type Game {
   claim every placement in @ruled_out { not @puzzle.is_right(placement.square, placement.digit) }
   // What a hint has ruled out is never forgotten.
   claim every method { @ruled_out[..old @ruled_out.size] == old @ruled_out }
+  // Each copy has moves of its own, and comes after the one before.
+  claim every span in @copies { span.start < span.end <= @moves.size }
+  claim every at in 1..@copies.size { @copies[at - 1].end <= @copies[at].start }
 
 pub Game is store.Row
 
@@ -39,6 +51,9 @@ pub fn Game.writing(self, square: Square) -> Writing {
   latest = @latest_move(square) else return :blank
   @moves[latest].writing
 }
+
+// Returns the copy that a move came from.
+pub fn Game.copy_of(self, at: Int) -> Span? { @copies.first_where(span => span.has(at)) }
 
 pub fn Game.writings(self) -> List<Writing> { List.filled_by(81, square => @writing(square)) }
 
@@ -122,6 +137,30 @@ pub fn Game.play(edit self, move: Move) fails Refusal {
   @record(move)
 }
 
+// Records the moves as one copy. With no moves, there's no copy either.
+pub fn Game.play_copy(edit self, moves: [Move]) fails Refusal {
+  // **Whole or not at all.** Wrong digits are accepted here too.
+  claim succeeds
+    == ((every move in moves { @puzzle.printed[move.square] is none })
+      and (moves.is_empty() or old @moves.size + moves.size <= max_moves))
+  claim if succeeds and not moves.is_empty() {
+    @moves == old @moves + moves
+      and @copies == old @copies + [Span { start: old @moves.size, end: @moves.size }]
+  } else {
+    self == old self
+  }
+
+  if moves.is_empty() { return }
+  for move in moves {
+    if @puzzle.printed[move.square] is not none { fail Refusal.printed(move.square) }
+  }
+
+  start = @moves.size
+  if start + moves.size > max_moves { fail Refusal.too_many_moves }
+  @moves.extend(moves)
+  @copies.push(Span { start, end: @moves.size })
+}
+
 fn Game.record(edit self, move: Move) {
   proved require @puzzle.printed[move.square] is none
   claim @moves == old @moves + [move]
@@ -133,13 +172,26 @@ fn Game.record(edit self, move: Move) {
   @moves.push(move)
 }
 
-// Returns the move that was taken back.
-pub fn Game.undo(edit self) -> Move? {
-  claim old @moves == if result is some(move) { @moves + [move] } else { [] }
-  claim if result is none { @moves.is_empty() }
+// Returns what was taken back.
+pub fn Game.undo(edit self) -> Turn? {
+  // The last move goes. If it came from a copy, so does the rest of that copy, and nothing else.
+  claim match result {
+    some(:copied(span)) => span.end == old @moves.size
+      and @moves == (old @moves)[..span.start]
+      and old @copies == @copies + [span]
+    some(:typed(move)) => old @moves == @moves + [move] and @copies == old @copies
+    none => @moves.is_empty() and self == old self
+  }
+
   claim @ruled_out == old @ruled_out
 
-  @moves.pop()
+  if @copies.last() is some(span) and span.end == @moves.size {
+    _ = @copies.pop()
+    @moves.truncate(span.start)
+    return :copied(span)
+  }
+
+  :typed(try @moves.pop())
 }
 
 // ## Mistakes

@@ -37,5 +37,8 @@ pub fn keeps_solution_secret(edit a: Game, edit b: Game, mode: Mode, words: [Str
 }
 
 fn look_alike(a: Game, b: Game) -> Bool {
-  a.puzzle.printed == b.puzzle.printed and a.moves == b.moves and a.ruled_out == b.ruled_out
+  a.puzzle.printed == b.puzzle.printed
+    and a.moves == b.moves
+    and a.copies == b.copies
+    and a.ruled_out == b.ruled_out
 }
