@@ -102,6 +102,10 @@ pub fn list(items: [Text], conjunction: Str) -> Text {
   "{items[..items.size - 1].join(", ")} {conjunction} {items[items.size - 1]}"
 }
 
+pub fn square_list(squares: [Square], conjunction: Str = "and") -> Text {
+  list(squares.map(square => grid.name(square)), conjunction)
+}
+
 pub fn digit_list(digits: [Digit], conjunction: Str) -> Text {
   list(digits.map(digit => "{digit}"), conjunction)
 }

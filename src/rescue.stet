@@ -1,15 +1,16 @@
 // Finds where the solver first went wrong, and sorts out what they've written since.
 import ./display
-import ./game { Game }
+import ./game { Game, Span }
 import ./grid { Square }
 
-// A rescue holds only squares and a position in the game's moves, so it has no digit to let slip.
+// A rescue holds only squares and positions in the game's moves, so it has no digit to let slip.
 pub data Rescue {
-  first_move: Size,
-  first_square: Square,
+  first: Span,  // the move with the earliest mistake, or the whole copy that has it
+  is_in_copy: Bool,
+  first_squares: List<Square>,  // those whose mistakes began there
   wrong_digits: List<Square>,
   wrong_marks: List<Square>,
-  keep: List<Square>,  // what was written later, and is right
+  keep: List<Square>,  // what was written then or later, and is right
 }
 
 pub fn plan(game: Game) -> Rescue? {
@@ -17,15 +18,30 @@ pub fn plan(game: Game) -> Rescue? {
   // mistake that still stands.
   claim (result is not none) == any square in 0..81 { game.is_wrong(square) }
   claim if result is some(rescue) {
-    stands(game, rescue.first_move)
-      and rescue.first_square == game.moves[rescue.first_move].square
-      and every at in 0..rescue.first_move { not stands(game, at) }
+    not rescue.first_squares.is_empty()
+      and (every at in 0..rescue.first.start { not stands(game, at) })
+      and every square in 0..81 {
+        rescue.first_squares.has(square) == any at in rescue.first.start..rescue.first.end {
+          stands(game, at) and game.moves[at].square == square
+        }
+      }
   }
 
-  // **What to keep.** An entry is to go exactly if it's wrong, and every other later one is kept.
+  // **No order within a copy.** A rescue points to a whole copy, or to one move that's in none.
+  claim if result is some(rescue) {
+    if rescue.is_in_copy {
+      game.copies.has(rescue.first)
+    } else {
+      rescue.first.end == rescue.first.start + 1
+        and every span in game.copies { not span.has(rescue.first.start) }
+    }
+  }
+
+  // **What to keep.** An entry is to go exactly if it's wrong. Every other is kept if it's later,
+  // or in the same copy.
   claim if result is some(rescue) {
     every square in 0..81 {
-      is_later = game.latest_move(square) is some(at) and at > rescue.first_move
+      is_later = game.latest_move(square) is some(at) and at >= rescue.first.start
       goes = rescue.wrong_digits.has(square) or rescue.wrong_marks.has(square)
       goes == game.is_wrong(square)
         and rescue.keep.has(square)
@@ -36,8 +52,8 @@ pub fn plan(game: Game) -> Rescue? {
   // Pen is struck out and pencil is rubbed out, the first mistake is among them, and everything
   // that was written before it is fine.
   claim if result is some(rescue) {
-    game.is_wrong(rescue.first_square) and every square in 0..81 {
-      is_earlier = game.latest_move(square) is some(at) and at < rescue.first_move
+    rescue.first_squares.all(square => game.is_wrong(square)) and every square in 0..81 {
+      is_earlier = game.latest_move(square) is some(at) and at < rescue.first.start
       rescue.wrong_digits.has(square) == (game.is_wrong(square) and game.writing(square) is :pen(_))
         and rescue.wrong_marks.has(square)
           == (game.is_wrong(square) and game.writing(square) is :pencil(_))
@@ -46,15 +62,18 @@ pub fn plan(game: Game) -> Rescue? {
   }
 
   first_move = try first_mistake(game)
+  copied = game.copy_of(first_move)
+  first = copied else Span { start: first_move, end: first_move + 1 }
   wrong = grid.all_squares().filter(square => game.is_wrong(square))
   Rescue {
-    first_move,
-    first_square: game.moves[first_move].square,
+    first,
+    is_in_copy: copied is not none,
+    first_squares: wrong.filter(square => is_wrong_since(game, square, first.end)),
     wrong_digits: wrong.filter(square => game.writing(square) is :pen(_)),
     wrong_marks: wrong.filter(square => game.writing(square) is :pencil(_)),
     keep: grid.all_squares().filter(square => {
       game.latest_move(square) is some(at)
-        and at > first_move
+        and at >= first.start
         and game.writing(square) is not :blank
         and not game.is_wrong(square)
     }),
@@ -88,25 +107,35 @@ fn first_mistake(game: Game) -> Size? {
   first
 }
 
+// Returns whether a square was wrong after the first `count` moves, and has been ever since.
+fn is_wrong_since(game: Game, square: Square, count: Size) -> Bool {
+  at = game.moves[..count].find_last_where(move => move.square == square) else return false
+  game.moves[at..].all(move => move.square != square or game.is_mistake(move))
+}
+
 pub fn Rescue.describe(self) -> Text {
-  var text = "You first went wrong at move {@first_move + 1}, in {grid.name(@first_square)}.\n"
+  place = if @is_in_copy { "in the copy at" } else { "at" }
+  moves = display.numbered("move", @first)
+  var text = "You first went wrong {place} {moves}, in {display.square_list(@first_squares, "or")}."
+  text.add(if @first_squares.size > 1 { " I can't tell which came first.\n" } else { "\n" })
   if not @wrong_digits.is_empty() {
-    text.add("Strike out what's in pen in {names(@wrong_digits)}.\n")
+    text.add("Strike out what's in pen in {display.square_list(@wrong_digits)}.\n")
   }
 
   if not @wrong_marks.is_empty() {
-    text.add("Rub out the pencil marks in {names(@wrong_marks)}.\n")
+    text.add("Rub out the pencil marks in {display.square_list(@wrong_marks)}.\n")
   }
 
-  if @keep.is_empty() {
-    text.add("There's no later entry to keep. Everything earlier is fine.")
-  } else {
-    text.add("Of your later entries, you can keep {names(@keep)}. Everything earlier is fine.")
-  }
-
-  text
+  "{text}{@what_to_keep()} Everything earlier is fine."
 }
 
-fn names(squares: [Square]) -> Text {
-  display.list(squares.map(square => grid.name(square)), "and")
+// A copy's right entries aren't called later than its mistakes, since nobody knows that.
+fn Rescue.what_to_keep(self) -> Text {
+  kept = display.square_list(@keep)
+  match (@is_in_copy, @keep.is_empty()) {
+    (false, false) => "Of your later entries, you can keep {kept}."
+    (false, true) => "There's no later entry to keep."
+    (true, false) => "Of that copy and anything since, you can keep {kept}."
+    (true, true) => "There's nothing to keep from that copy or since."
+  }
 }
