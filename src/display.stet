@@ -29,7 +29,7 @@ pub fn game_grid(game: Game) -> Text {
   written_grid(game.puzzle.printed, game.writings(), game.ruled_out)
 }
 
-fn written_grid(printed: Grid, writings: [Writing], hinted: [Placement]) -> Text {
+pub fn written_grid(printed: Grid, writings: [Writing], hinted: [Placement]) -> Text {
   squares = List.filled_by(81, square => match (printed[square], writings[square]) {
     (some(digit), _) => "[{digit}]"
     (none, :pen(digit)) => " {digit} "

@@ -1,0 +1,138 @@
+// A copy of the paper while it's being typed in and checked. Nothing here changes the game.
+import ./display
+import ./game { Game, Writing }
+import ./grid { Digit, Placement, Square }
+import ./rows { Rows, how_to_correct }
+
+pub const instructions = """
+  Type each row as it is on your paper, with the digits in print and in
+  pen, and a dot for any other square.
+
+    same              leave the next row alone
+    row 3 198...56.   type a row again
+    show              see the grid as it would become
+    done              record the copy, once you've checked all nine rows
+    back              drop the copy
+  """
+
+// What was typed for a square. A row that's left alone is never filled in from the game, which
+// another connection may yet change.
+pub type Entry = same | dot | digit(Digit)
+
+pub data Change { square: Square, was: Writing, now: Writing }
+
+pub type Draft { pub readonly entries: List<Entry> = [] }
+  where entries.size % 9 == 0 and entries.size <= 81
+
+pub fn Draft.new() -> Draft { Draft {} }
+
+fn Draft.row_count(self) -> Int { @entries.size / 9 }
+
+pub fn Draft.is_complete(self) -> Bool { @row_count() == 9 }
+
+pub fn Draft.prompt(self) -> Text {
+  if @is_complete() { "copy check" } else { "copy {@row_count() + 1}" }
+}
+
+// ## Typing
+
+pub fn Draft.respond(edit self, game: Game, words: [Str]) -> Text {
+  match words {
+    ["help" | "commands" | "?"] => instructions
+    ["show"] => if @is_complete() { @check(game) } else { @picture(game) }
+    ["same"] if @is_complete() => rows.Misfit.no_row_left.describe()
+    ["same"] => @set_entries(game, @entries.size, List.filled(9, Entry.same))
+    else => @type_rows(game, words) catch misfit { misfit.describe() }
+  }
+}
+
+fn Draft.type_rows(edit self, game: Game, words: [Str]) -> Text {
+  typed = rows.parse(words, @row_count())
+    else return "I didn't follow that, and you're still copying. Type \"help\" or \"back\"."
+  if first_misprint(game, typed) is some(square) {
+    return "{grid.name(square)} is printed, so it has to be copied as it is. Please try again."
+  }
+
+  entries =
+    typed.squares.map(square => if square is some(digit) { Entry.digit(digit) } else { Entry.dot })
+  @set_entries(game, typed.start, entries)
+}
+
+// Returns the first square whose printed digit was left out or altered.
+fn first_misprint(game: Game, typed: Rows) -> Square? {
+  for at, digit in typed.squares {
+    printed = game.puzzle.printed[typed.start + at]
+    if printed is not none and printed != digit { return typed.start + at }
+  }
+
+  none
+}
+
+fn Draft.set_entries(edit self, game: Game, start: Size, entries: [Entry]) -> Text {
+  @entries = rows.overwrite(@entries, start, entries)
+  if @is_complete() { @check(game) } else { "" }
+}
+
+// ## What it means
+
+// Returns what a square would hold once the copy was recorded.
+pub fn Draft.writing(self, game: Game, square: Square) -> Writing {
+  was = game.writing(square)
+  if game.puzzle.printed[square] is not none { return was }
+  match @entries.get(square) {
+    some(:digit(digit)) => :pen(digit)
+    some(:dot) => if was is :pen(_) { :blank } else { was }
+    some(:same) | none => was
+  }
+}
+
+pub fn Draft.changes(self, game: Game) -> List<Change> {
+  grid.all_squares()
+    .map(square => Change { square, was: game.writing(square), now: @writing(game, square) })
+    .filter(change => change.now != change.was)
+}
+
+// ## Checking
+
+fn Draft.picture(self, game: Game) -> Text {
+  writings = List.filled_by(81, square => @writing(game, square))
+  display.written_grid(game.puzzle.printed, writings, game.ruled_out)
+}
+
+fn Draft.check(self, game: Game) -> Text {
+  "{@picture(game)}\n{describe(@changes(game))}{@warnings(game)}{what_next}"
+}
+
+const what_next: Text =
+  "If this matches your paper, type \"done\". To drop it, type \"back\".\n{how_to_correct}"
+
+fn describe(changes: [Change]) -> Text {
+  if changes.is_empty() { return "No square would change.\n" }
+  listing("New", changes.filter(change => change.was is not :pen(_)))
+    + listing("Changed", changes.filter(change => change.was is :pen(_) and change.now is :pen(_)))
+    + listing("Emptied", changes.filter(change => change.now is :blank))
+}
+
+fn listing(heading: Str, changes: [Change]) -> Text {
+  if changes.is_empty() { return "" }
+  "{heading}: {display.square_list(changes.map(change => change.square))}.\n"
+}
+
+// This remarks only on what anyone could see on the paper.
+fn Draft.warnings(self, game: Game) -> Text {
+  digits = grid.from_squares(List.filled_by(81, square => match @writing(game, square) {
+    :pen(digit) => some(digit)
+    :blank | :pencil(_) => game.puzzle.printed[square]
+  }))
+
+  var text = ""
+  for square, entry in @entries {
+    if entry is :digit(digit)
+        and game.puzzle.printed[square] is none
+        and grid.find_repeat(digits, Placement { square, digit }) is some(other) {
+      text.add("Careful: {grid.name(square)} repeats {grid.name(other)}.\n")
+    }
+  }
+
+  text
+}
