@@ -2,8 +2,9 @@
 part secrecy
 
 import ./commands { Command }
+import ./copying { Change, Draft }
 import ./display
-import ./game { Game, Move, Writing, max_moves }
+import ./game { Game, Move, Span, Writing, max_moves }
 import ./grid { Digit, Placement, Square }
 import ./hints
 import ./rescue { Rescue }
@@ -12,17 +13,19 @@ import ./techniques { Step }
 // How much of a hint has been told. Telling the last level ends the hint.
 pub type Level = area | technique
 
-pub type Mode = play | hint(Step, Level) | rescue(Rescue)
+pub type Mode = play | hint(Step, Level) | rescue(Rescue) | copying(Draft)
 
 pub fn Mode.prompt(self) -> Text {
   match self {
     :play => "play"
     :hint(_, _) => "hint"
     :rescue(_) => "rescue"
+    :copying(draft) => draft.prompt()
   }
 }
 
 pub fn respond(edit game: Game, edit mode: Mode, words: [Str]) -> Text {
+  if mode is :copying(draft) { return continue_copy(edit game, edit mode, draft, words) }
   if words is ["row", ..] {
     return "The printed digits can't change during play. {start_again}"
   }
@@ -128,7 +131,7 @@ fn run(edit game: Game, edit mode: Mode, command: Command) -> Text {
     :cross(_, _) | :mend => game.moves[..made.size] == made
     :undo =>
       game.moves == made[..(old game).copy_of(made.size - 1)?.start else max(made.size - 1, 0)]
-    :show | :moves | :hint | :more | :rescue | :back | :commands => game.moves == made
+    :copy_paper | :show | :moves | :hint | :more | :rescue | :back | :commands => game.moves == made
   }
 
   // A move that stays is still part of the same copy, if any, and no command here makes a copy.
@@ -156,6 +159,10 @@ fn run(edit game: Game, edit mode: Mode, command: Command) -> Text {
     }
     :cross(square, marks) => cross_out(edit game, square, marks)
     :erase(square) => play(edit game, Move { square, writing: :blank })
+    :copy_paper => {
+      mode = :copying(Draft())
+      copying.instructions
+    }
     :undo => match game.undo() {
       some(:typed(move)) => "Took back move {game.moves.size + 1}: {display.move(move)}."
       some(:copied(span)) => "Took back {display.numbered("move", span)}: copied from your paper."
@@ -193,12 +200,17 @@ fn play(edit game: Game, move: Move) -> Text {
 // This remarks only on what anyone could see on the paper.
 fn write_digit(edit game: Game, square: Square, digit: Digit) -> Text {
   reply = play(edit game, Move { square, writing: :pen(digit) })
-  digits = game.digits()
-  if grid.find_repeat(digits, Placement { square, digit }) is some(other) {
+  if grid.find_repeat(game.digits(), Placement { square, digit }) is some(other) {
     "{reply} Careful: {grid.name(other)} has the same digit."
-  } else if game.is_solved() {
+  } else {
+    remark_if_full(game, reply)
+  }
+}
+
+fn remark_if_full(game: Game, reply: Str) -> Text {
+  if game.is_solved() {
     "{reply} That completes the puzzle. Well done!"
-  } else if not digits.has(none) {
+  } else if not game.digits().has(none) {
     "{reply} The grid is full, but a digit is repeated somewhere."
   } else {
     reply
@@ -217,6 +229,46 @@ fn cross_out(edit game: Game, square: Square, crossed: [Digit]) -> Text {
 
   left = marks.filter(mark => not crossed.has(mark))
   play(edit game, Move { square, writing: :pencil(left) })
+}
+
+// ## Copies
+
+fn continue_copy(edit game: Game, edit mode: Mode, take draft: Draft, words: [Str]) -> Text {
+  if words is ["back"] {
+    mode = :play
+    return "I've dropped that copy. Over to you."
+  }
+
+  reply = if words is not ["done"] {
+    draft.respond(game, words)
+  } else if not draft.is_complete() {
+    "First I need all nine rows. Type \"same\" to leave one alone."
+  } else if draft.changes(game) != draft.shown {
+    "{changed_elsewhere}\n{draft.check(game)}"
+  } else {
+    return record_copy(edit game, edit mode, draft.shown)
+  }
+
+  mode = :copying(draft)
+  reply
+}
+
+const no_room = "That would be more moves than I can keep, so I've recorded none of them."
+
+fn record_copy(edit game: Game, edit mode: Mode, changes: [Change]) -> Text {
+  start = game.moves.size
+  moves = changes.map(change => Move { square: change.square, writing: change.now })
+  game.play_copy(moves) catch refusal {
+    return match refusal {
+      :too_many_moves => "{no_room} Correct a row, or type \"back\"."
+      :printed(_) => panic("a copy's changes leave out the printed squares")
+    }
+  }
+
+  mode = :play
+  if moves.is_empty() { return "Nothing has changed." }
+  numbers = display.numbered("Move", Span { start, end: game.moves.size })
+  remark_if_full(game, "{numbers}: copied from your paper.")
 }
 
 // ## Hints

@@ -378,6 +378,143 @@ test "a rescue changes nothing until it's told to mend, and then empties only th
   expect solver.finish().contains("Well done")
 }
 
+// ## Copies
+
+// Types a copy of the given rows, with `same` for the others, and returns the check.
+fn Solver.copy_rows(edit self, rows: [(Int, Str)]) -> Text {
+  var reply = @say("copy")
+  for number in 1..=9 {
+    expect @mode.prompt() == "copy {number}"
+    reply = @say(rows.first_where(row => row.0 == number)?.1 else "same")
+  }
+
+  expect @mode.prompt() == "copy check"
+  reply
+}
+
+test "a rescue names both slips in a copy" {
+  var solver = Solver()
+  check = solver.copy_rows([(1, "531678..."), (5, "4..853..1"), (9, "2...8..79")])
+  expect check.contains("+\nNew: r1c3, r1c4, r1c6, r5c5 and r9c1.\nIf this matches")
+  expect solver.game == Solver().game
+  expect solver.say("done") == "Moves 1 to 5: copied from your paper." and solver.mode is :play
+  expect solver.say("rescue").starts_with("""
+    You first went wrong in the copy at moves 1 to 5, in r1c3 or r9c1. I can't tell which came first.
+    Strike out what's in pen in r1c3 and r9c1.
+    Of that copy and anything since, you can keep r1c4, r1c6 and r5c5.
+    """)
+}
+
+test "a copy goes over earlier moves, and undo brings them back" {
+  var solver = Solver()
+  for line in ["pencil r1c3 12", "r1c4 6", "r1c6 2", "pencil r1c7 19", "r1c8 1"] {
+    _ = solver.say(line)
+  }
+
+  before = copy solver
+  expect solver.copy_rows([(1, "531678...")]).contains("New: r1c3.\nChanged: r1c6.\nEmptied: r1c8.")
+  expect solver.say("done") == "Moves 6 to 8: copied from your paper."
+  expect solver.say("show").ends_with("* Pencil marks: r1c7(1,9)")
+  expect solver.say("rescue").starts_with("""
+    You first went wrong at move 1, in r1c3.
+    Strike out what's in pen in r1c3.
+    Of your later entries, you can keep r1c4, r1c6 and r1c7.
+    """)
+  expect solver.say("undo") == "Took back moves 6 to 8: copied from your paper."
+  expect solver == before
+}
+
+test "a copy refuses other lines, and may change nothing or be dropped" {
+  var solver = Solver()
+  _ = solver.say("copy")
+  before = copy solver
+  expect solver.say("35..7....").starts_with("r1c1 is printed")
+  expect solver.say("53...7...").starts_with("r1c5 is printed")
+  expect solver.say("53..7...").starts_with("A row has nine squares")
+  expect solver.say("done").starts_with("First I need all nine rows.")
+  for line in ["hint", "r1c3 4", "undo", "rescue", "moves", "copy"] {
+    expect solver.say(line).starts_with("I didn't follow that")
+  }
+
+  expect solver == before and solver.mode.prompt() == "copy 1"
+  for _ in 0..9 { _ = solver.say("same") }
+  expect solver.say("done") == "Nothing has changed." and solver == Solver()
+
+  _ = solver.copy_rows([(1, "534.7....")])
+  _ = solver.say("back")
+  expect solver == Solver()
+}
+
+test "a typo is corrected at the check, and two copies running are undone one by one" {
+  var solver = Solver()
+  expect solver.copy_rows([(1, "535.7....")]).contains("Careful: r1c3 repeats r1c1.")
+  expect solver.say("row 1 534.7....").contains("+\nNew: r1c3.\nIf this matches")
+  expect solver.say("done") == "Move 1: copied from your paper."
+
+  for line in ["copy", samples.easy_solution] { _ = solver.say(line) }
+  expect solver.say("done")
+    == "Moves 2 to 51: copied from your paper. That completes the puzzle. Well done!"
+  _ = solver.say("undo")
+  expect solver.say("moves") == "Move 1: 4 in r1c3 (copied)"
+}
+
+test "a copy that fills the grid wrongly isn't called complete" {
+  var solver = Solver()
+  for line in ["copy", "531" + samples.easy_solution[3..]] { _ = solver.say(line) }
+  expect solver.say("done")
+    == "Moves 1 to 51: copied from your paper. The grid is full, but a digit is repeated somewhere."
+}
+
+test "a copy that would pass the limit on moves is refused whole" {
+  var solver = Solver()
+  for _ in 0..1_998 { _ = solver.say("r9c1 3") }
+  _ = solver.copy_rows([(1, "534678...")])
+  before = copy solver
+  expect solver.say("done").contains("more moves than I can keep") and solver == before
+  _ = solver.say("row 1 53467....")
+  expect solver.say("done") == "Moves 1999 to 2000: copied from your paper."
+
+  // A mend can take a game past the limit, and a copy that changes nothing still needs no room.
+  for line in ["undo", "r1c3 1", "r1c4 2", "rescue", "mend"] { _ = solver.say(line) }
+  _ = solver.copy_rows([(1, "53..7....")])
+  expect solver.game.moves.size == 2_002 and solver.say("done") == "Nothing has changed."
+}
+
+test "a copy's right entry is kept though it reads before the slip, and a mend is its own move" {
+  var solver = Solver()
+  _ = solver.say("r9c1 3")
+  _ = solver.copy_rows([(1, "534.7...."), (3, "298....6.")])
+  _ = solver.say("done")
+  before = copy solver
+  expect solver.say("rescue").starts_with("""
+    You first went wrong in the copy at moves 2 to 3, in r3c1.
+    Strike out what's in pen in r3c1.
+    Of that copy and anything since, you can keep r1c3.
+    """)
+  _ = solver.say("mend")
+  expect solver.say("undo") == "Took back move 4: r3c1 emptied." and solver == before
+}
+
+test "copy ends a hint or a rescue" {
+  var solver = Solver()
+  (begin, next) = each(("hint", "more"), ("rescue", "mend"))
+  for line in ["r1c3 1", begin, "copy", "back"] { _ = solver.say(line) }
+  expect solver.say(next).starts_with("There's no {begin} under way.")
+}
+
+test "hints treat copied digits like any others" {
+  var copier = Solver(), writer = Solver()
+  _ = copier.copy_rows([(1, "531.78...")])
+  _ = copier.say("done")
+  for line in ["r1c3 1", "r1c6 8"] { _ = writer.say(line) }
+  expect copier.whole_hint() == writer.whole_hint()
+}
+
+test "the list of commands teaches copy" {
+  var solver = Solver()
+  expect solver.say("commands").contains("\n  copy  ")
+}
+
 // ## Any dialogue
 
 test "after any commands, a rescue leaves a game that can be finished" (typed: List<Command>) {

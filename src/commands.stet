@@ -8,7 +8,8 @@ pub const summary = """
     pencil r4c5 137   pencil in all of a square's possible digits
     cross r4c5 3      cross out a pencil mark
     erase r4c5        empty a square
-    undo              take back the last move
+    copy              catch up by copying in the rows of your paper
+    undo              take back the last move, or a whole copy
     show              see the grid and your pencil marks
     moves             see your moves in order
     help, hint        get a hint, a little at a time
@@ -22,6 +23,7 @@ pub type Command =
   | pencil(Square, List<Digit>)
   | cross(Square, List<Digit>)
   | erase(Square)
+  | copy_paper
   | undo
   | show
   | moves
@@ -34,6 +36,7 @@ pub type Command =
 
 pub fn parse(words: [Str]) -> Command? {
   match words {
+    ["copy"] => :copy_paper
     ["undo"] => :undo
     ["show"] => :show
     ["moves"] => :moves

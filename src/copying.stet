@@ -21,8 +21,10 @@ pub type Entry = same | dot | digit(Digit)
 
 pub data Change { square: Square, was: Writing, now: Writing }
 
-pub type Draft { pub readonly entries: List<Entry> = [] }
-  where entries.size % 9 == 0 and entries.size <= 81
+pub type Draft {
+  pub readonly entries: List<Entry> = [],
+  pub readonly shown: List<Change> = [],  // what the latest check said would change
+} where entries.size % 9 == 0 and entries.size <= 81
 
 pub fn Draft.new() -> Draft { Draft {} }
 
@@ -99,8 +101,9 @@ fn Draft.picture(self, game: Game) -> Text {
   display.written_grid(game.puzzle.printed, writings, game.ruled_out)
 }
 
-fn Draft.check(self, game: Game) -> Text {
-  "{@picture(game)}\n{describe(@changes(game))}{@warnings(game)}{what_next}"
+pub fn Draft.check(edit self, game: Game) -> Text {
+  @shown = @changes(game)
+  "{@picture(game)}\n{describe(@shown)}{@warnings(game)}{what_next}"
 }
 
 const what_next: Text =

@@ -28,7 +28,10 @@ pub fn keeps_solution_secret(edit a: Game, edit b: Game, mode: Mode, words: [Str
   proved require look_alike(a, b)
   claim result
 
-  if commands.parse(words) is some(:hint | :more | :rescue | :mend) { return true }
+  if mode is not :copying(_) and commands.parse(words) is some(:hint | :more | :rescue | :mend) {
+    return true
+  }
+
   prove a.writings() == b.writings()
   var a_mode = copy mode, b_mode = copy mode
   respond(edit a, edit a_mode, words) == respond(edit b, edit b_mode, words)
