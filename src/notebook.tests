@@ -1,5 +1,5 @@
-// A plain model of the easy puzzle's moves and rescues, written from README.md and NOTES.md. It
-// shares no logic with the coach, and checks only the words that a solver would see.
+// A plain model of the easy puzzle's moves, copies and rescues, written from README.md and
+// NOTES.md. It shares no logic with the coach, and checks only the words that a solver would see.
 import ./samples
 import ./wording { blanks }
 
@@ -22,17 +22,45 @@ fn Spot.digits(self, choices: [Choice]) -> List<Int> {
   Choice.all.filter(choice => choices.has(choice)).map(choice => @digit(choice)).sorted()
 }
 
+// The pen digits on the paper. The row that has `skipped` is typed as `same`.
+pub data Paper { r1c3: Choice?, r1c9: Choice?, r5c5: Choice?, r9c1: Choice?, skipped: Spot? }
+
+fn Paper.digit(self, spot: Spot) -> Int? {
+  choice = match spot {
+    :r1c1 => some(Choice.right)
+    :r1c3 => @r1c3
+    :r1c9 => @r1c9
+    :r5c5 => @r5c5
+    :r9c1 => @r9c1
+  }
+
+  spot.digit(try choice)
+}
+
+fn Paper.skips(self, row: Int) -> Bool { @skipped is some(spot) and spot.square / 9 == row }
+
+fn Paper.lines(self) -> List<Text> {
+  var squares = samples.easy.char_list().map(c => "{c}")
+  for spot in Spot.all {
+    if @digit(spot) is some(digit) { squares[spot.square] = "{digit}" }
+  }
+
+  List.filled_by(9, row => if @skips(row) { "same" } else { squares[row * 9..][..9].join("") })
+}
+
 pub type Action =
   | pen(Spot, Choice)
   | pencil(Spot, Choice, Choice)
   | cross(Spot, Choice)
   | erase(Spot)
+  | copy_in(Paper)
   | undo
   | mend
 
 type Tool = pen | pencil | eraser
 
-data Entry { spot: Spot, digits: List<Int> = [], tool: Tool = :eraser }
+// The entries of one copy have the same `batch`.
+data Entry { spot: Spot, digits: List<Int> = [], tool: Tool = :eraser, batch: Int? = none }
 
 fn Entry.is_wrong(self) -> Bool {
   @tool is not :eraser and not @digits.has(@spot.digit(:right))
@@ -67,7 +95,7 @@ pub fn Notebook.act(edit self, action: Action) -> List<Text> {
     :cross(spot, choice) => {
       (was, crossed) = (@entry(spot), spot.digit(choice))
       if was.tool is :pencil and was.digits.has(crossed) {
-        @write(Entry { ..was, digits: was.digits.filter(digit => digit != crossed) })
+        @write(Entry { ..was, batch: none, digits: was.digits.filter(digit => digit != crossed) })
       }
 
       ["cross {spot.name} {crossed}"]
@@ -76,8 +104,24 @@ pub fn Notebook.act(edit self, action: Action) -> List<Text> {
       @write(Entry { spot })
       ["erase {spot.name}"]
     }
+    :copy_in(paper) => {
+      batch = @entries.size
+      for spot in Spot.all {
+        if paper.skips(spot.square / 9) { continue }
+        was = @entry(spot)
+        if paper.digit(spot) is some(digit) {
+          if was.tool is not :pen or was.digits[0] != digit {
+            @write(Entry { spot, digits: [digit], tool: :pen, batch })
+          }
+        } else if was.tool is :pen {
+          @write(Entry { spot, batch })
+        }
+      }
+
+      ["copy"] + paper.lines() + ["done"]
+    }
     :undo => {
-      _ = @entries.pop()
+      if @entries.pop()?.batch is some(batch) { @entries.retain(entry => entry.batch != batch) }
       ["undo"]
     }
     :mend => {
@@ -109,7 +153,7 @@ fn Notebook.listing(self) -> Text {
       "{entry.digits.map(digit => "{digit}").join(" or ")} pencilled in {entry.spot.name}"
     }
 
-    lines.push("Move {at + 1}: {what}")
+    lines.push("Move {at + 1}: {what}{if entry.batch is none { "" } else { " (copied)" }}")
   }
 
   if lines.is_empty() { "You haven't made a move yet." } else { lines.join("\n") }
@@ -122,7 +166,13 @@ fn Notebook.rescue(self) -> Text {
   })
 
   first = stands.find(true) else return "There's no mistake in anything that you have written."
-  var text = "You first went wrong at move {first + 1}, in {@entries[first].spot.name}.\n"
+  batch = @entries[first].batch
+  var text = if batch is some(start) {
+    @blame_copy(start, stands)
+  } else {
+    "You first went wrong at move {first + 1}, in {@entries[first].spot.name}.\n"
+  }
+
   if @names(entry => entry.is_wrong() and entry.tool is :pen) is some(names) {
     text.add("Strike out what's in pen in {names}.\n")
   }
@@ -131,16 +181,39 @@ fn Notebook.rescue(self) -> Text {
     text.add("Rub out the pencil marks in {names}.\n")
   }
 
-  kept =
-    @names(entry => entry.digits.size > 0 and not entry.is_wrong() and @entries[first..].has(entry))
+  since = @entries[batch else first..]
+  kept = @names(entry => entry.digits.size > 0 and not entry.is_wrong() and since.has(entry))
   text.add(
-    kept.map(names => "Of your later entries, you can keep {names}.")
-      else "There's no later entry to keep."
+    if batch is none {
+      kept.map(names => "Of your later entries, you can keep {names}.")
+        else "There's no later entry to keep."
+    } else {
+      kept.map(names => "Of that copy and anything since, you can keep {names}.")
+        else "There's nothing to keep from that copy or since."
+    }
   )
+
   """
     {text} Everything earlier is fine.
     Type "mend" to empty the wrong squares, or "back" to leave them.
     """
+}
+
+fn Notebook.blame_copy(self, start: Int, stands: [Bool]) -> Text {
+  size = @entries.count(entry => entry.batch == start)
+  moves = if size == 1 { "move {start + 1}" } else { "moves {start + 1} to {start + size}" }
+  var suspects = List<Text>()
+  for at in start..start + size {
+    if stands[at] { suspects.push(@entries[at].spot.name) }
+  }
+
+  last = suspects.pop() else panic("the first mistake is in this copy")
+  if suspects.is_empty() {
+    return "You first went wrong in the copy at {moves}, in {last}.\n"
+  }
+
+  "You first went wrong in the copy at {moves}, in {suspects.join(", ")} or {last}. "
+    + "I can't tell which came first.\n"
 }
 
 fn Notebook.names(self, holds: fn(Entry) -> Bool) -> Text? {
