@@ -2,8 +2,8 @@
 import net
 import tasks
 import server/scenarios {
-  checkpoint, day, move_clock, power_loss, send_sigterm, set_disk_fault, start, wait, write_bytes,
-  write_bytes_until,
+  checkpoint, day, kill, move_clock, power_loss, send_sigterm, set_disk_fault, start, wait,
+  write_bytes, write_bytes_until,
 }
 import ./samples
 import ./wording
@@ -269,6 +269,143 @@ test "a game is forgotten 90 days after its last move" {
     expect send("b", resume).contains("row 1> Welcome back.")
     let_days_pass(2)
     expect send("a", "show").contains("no game") and send("c", resume).contains("no game")
+  })
+}
+
+// ## Copies
+
+// Types a copy whose first rows are given, with `same` for the rest, and returns the check.
+fn reach_check(connection: Str, rows: [Str]) -> Text {
+  var reply = send(connection, "copy")
+  for at in 0..9 {
+    expect reply.ends_with("copy {at + 1}> ")
+    reply = send(connection, rows.get(at) else "same")
+  }
+
+  expect reply.ends_with("\r\ncopy check> ")
+  reply
+}
+
+// Undoes the wrapping of long lines.
+fn unwrapped(reply: Str) -> Text { reply.replace("\r\n", " ") }
+
+test "a copy is still a copy after a restart" {
+  with_server(() => {
+    resume = start_game("a")
+    fresh = send("a", "show")
+    _ = reach_check("a", ["531678..."])
+    for line in ["row 5 4..853..1", "row 9 2...8..79", "done"] { _ = send("a", line) }
+    expect send("a", "r9c1 3").starts_with("Move 6:")
+    expect send("a", "r3c1 2").starts_with("Move 7:")
+
+    kill()
+    start([])
+    _ = send("b", resume)
+    expect unwrapped(send("b", "rescue")).starts_with(
+      "You first went wrong in the copy at moves 1 to 5, in r1c3. "
+        + "Strike out what's in pen in r1c3 and r3c1. "
+        + "Of that copy and anything since, you can keep r1c4, r1c6, r5c5 and r9c1."
+    )
+    marked = send("b", "moves").lines()[..7].map(line => line.ends_with(" (copied)"))
+    expect marked == [true, true, true, true, true, false, false]
+    for number in [7, 6] {
+      expect send("b", "undo").starts_with("Took back move {number}:")
+    }
+
+    expect send("b", "undo") == "Took back moves 1 to 5: copied from your paper.\r\nplay> "
+    expect send("b", "show") == fresh
+  })
+}
+
+test "done checks afresh if another connection has altered what the copy would change" {
+  with_server(() => {
+    _ = send("b", start_game("a"))
+    _ = reach_check("a", ["534.7...."])
+    _ = send("b", "r1c4 6")
+    check = send("a", "done")
+    expect check.contains("New: r1c3.\r\nEmptied: r1c4.") and check.ends_with("copy check> ")
+    expect send("b", "r9c1 3").starts_with("Move 2:")
+    expect send("a", "done") == "Moves 3 to 4: copied from your paper.\r\nplay> "
+
+    shown = send("b", "show")
+    expect shown.contains("r1 | [5] [3]  4  |  .  [7]") and shown.contains("r9 |  3 ")
+  })
+}
+
+test "done doesn't write over anything that came after the last check" {
+  (earlier, meanwhile) = each(("r1c3 1", "r1c3 2"), ("erase r1c3", "pencil r1c3 12"))
+  with_server(() => {
+    _ = send("b", start_game("a"))
+    _ = send("b", earlier)
+    _ = reach_check("a", ["534.7...."])
+    _ = send("b", meanwhile)
+
+    // Of these, only `show` repeats the check.
+    aside = each("help", "oops", "row 1 35..7....", "show")
+    _ = send("a", aside)
+    expect send("a", "done").starts_with(if aside == "show" { "Move 3:" } else { "The game has" })
+  })
+}
+
+test "of several copies that are confirmed at once, one is kept and the others are checked again" {
+  with_server(() => {
+    resume = start_game("owner")
+    for i, row in ["531678...", "532678...", "534678..."] {
+      _ = send("guest-{i}", resume)
+      _ = reach_check("guest-{i}", [row])
+    }
+
+    replies = simulate(only: [], () => tasks.map_index(3, i => send("guest-{i}", "done")))
+    expect replies.count(reply => reply.starts_with("Moves 1 to 3: copied")) == 1
+    expect replies.count(reply => reply.contains("+\r\nChanged: r1c3.\r\nIf")) == 2
+    expect send("owner", "moves").count("Move") == 3
+  })
+}
+
+test "whatever fails, a copy or its undo is all or nothing, and is kept if it's confirmed" {
+  line = each("done", "undo")
+  with_server(() => {
+    resume = start_game("writer")
+    _ = send("writer", "r9c1 3")
+    without = send("writer", "moves")
+    whole = without.trim_suffix("play> ")
+      + "Move 2: 1 in r1c3 (copied)\r\nMove 3: 6 in r1c4 (copied)\r\nplay> "
+    (before, after) = if line == "done" { (without, whole) } else { (whole, without) }
+    _ = reach_check("writer", ["53167...."])
+    if line == "undo" { _ = send("writer", "done") }
+    reply = simulate(() => send("writer", line))
+
+    _ = send("reader", resume)
+    listing = send("reader", "moves")
+    expect listing == before or listing == after
+    if reply.contains("copied from your paper") { expect listing == after }
+    if reply.contains("nothing has changed") { expect listing == before }
+  })
+}
+
+test "with a full disk, a copy stays at its check" {
+  with_server(() => {
+    _ = start_game("a")
+    _ = reach_check("a", ["53467...."])
+    set_disk_fault(:full)
+    reply = send("a", "done")
+    expect reply.contains("nothing has changed") and reply.ends_with("copy check> ")
+    set_disk_fault(:ok)
+    expect send("a", "done").starts_with("Moves 1 to 2: copied")
+  })
+}
+
+test "new, quit and resume drop a copy, and a wrong code or start doesn't" {
+  with_server(() => {
+    resume = start_game("a")
+    check = reach_check("a", ["534.7...."])
+    for line in [wrong_code, "start", ""] { expect send("a", line).ends_with("copy check> ") }
+    expect send("a", "show") == check
+
+    (line, ending) = each(("new", "row 1> "), ("quit", "Goodbye.\r\n"), (resume[..], "play> "))
+    expect send("a", line).ends_with(ending)
+    _ = send("b", resume)
+    expect send("b", "moves").starts_with("You haven't made a move yet.")
   })
 }
 

@@ -44,6 +44,23 @@ fn try_largest_inputs(port: net.Port) {
   ask(client, ".".repeat(1_025), "That line is too long")
 }
 
+// Fills a game with as many copies as it can hold, the last of them as large as it can be.
+fn try_most_copies(port: net.Port) {
+  client = start_game(port)
+  for at in 0..1_949 {
+    ask(client, "copy", "copy 1> ")
+    ask(client, "53{at % 2 + 1}{easy[3..]}", "copy check> ")
+    ask(client, "done", "Move {at + 1}: copied")
+  }
+
+  ask(client, "copy", "copy 1> ")
+  ask(client, easy.replace(".", "9"), "Careful: r9c7 repeats")
+  ask(client, "done", "Moves 1950 to 2000: copied from your paper. The grid is full")
+  ask(client, "moves", "Move 2000: 9 in r9c7 (copied)")
+  ask(client, "rescue", "You first went wrong in the copy at move 1, in r1c3.")
+  ask(client, "undo", "Took back moves 1950 to 2000")
+}
+
 fn try_many_solvers(port: net.Port, count: Int) {
   _ = tasks.map_index(count, _ => {
     client = start_game(port)
@@ -63,7 +80,8 @@ fn main() {
   if Exec.stream(server, :output)?.next() is none { panic("the server didn't start") }
 
   try_largest_inputs(port)
-  try_many_solvers(port, 199)
+  try_most_copies(port)
+  try_many_solvers(port, 198)
   _ = start_game(port, expected: "a great many new games")
 
   if exec.stop(server, :term, 10s) is not :exited(0) { panic("the server didn't stop cleanly") }
