@@ -2,7 +2,7 @@
 part secrecy
 
 import ./commands { Command }
-import ./copying { Change, Draft }
+import ./copying { Change, Draft, Page }
 import ./display
 import ./game { Game, Move, Span, Writing, max_moves }
 import ./grid { Digit, Placement, Square }
@@ -234,17 +234,62 @@ fn cross_out(edit game: Game, square: Square, crossed: [Digit]) -> Text {
 // ## Copies
 
 fn continue_copy(edit game: Game, edit mode: Mode, take draft: Draft, words: [Str]) -> Text {
+  proved require mode == :copying(draft)
+  spec shown = (old draft).shown
+  spec made = (old game).moves
+  spec is_recorded = words is ["done"]
+    and (old draft).is_complete()
+    and (old draft).changes(Page(old game)) == shown
+    and (shown.is_empty() or made.size + shown.size <= max_moves)
+
+  // **Whole or not at all.** Only `done` records anything, and then it's one copy, with a move for
+  // each change.
+  claim if is_recorded and not shown.is_empty() {
+    game.moves == made + shown.map(change => change.move())
+      and game.copies == (old game).copies + [Span { start: made.size, end: game.moves.size }]
+  } else {
+    game == old game
+  }
+
+  claim game.puzzle == (old game).puzzle and game.ruled_out == (old game).ruled_out
+  claim if is_recorded or words is ["back"] { mode is :play } else { mode is :copying(_) }
+
+  // **No surprises.** Each square ends up as the rows say. One that changes was in the last check,
+  // and still held what it did then.
+  claim if is_recorded {
+    every square in 0..81 {
+      game.writing(square) == (old draft).writing(Page(old game), square)
+    }
+  }
+
+  claim every square in 0..81 {
+    change = Change { square, was: (old game).writing(square), now: game.writing(square) }
+    change.now == change.was or shown.has(change)
+  }
+
+  // What counts as shown changes only when the reply has the check in it.
+  claim if mode is :copying(next) {
+    if Draft.check called {
+      next.shown == next.changes(Page(game))
+        and last Draft.check returned told
+        and result.ends_with(told)
+    } else {
+      next.shown == shown
+    }
+  }
+
   if words is ["back"] {
     mode = :play
     return "I've dropped that copy. Over to you."
   }
 
+  page = Page(game)
   reply = if words is not ["done"] {
-    draft.respond(game, words)
+    draft.respond(page, words)
   } else if not draft.is_complete() {
     "First I need all nine rows. Type \"same\" to leave one alone."
-  } else if draft.changes(game) != draft.shown {
-    "{changed_elsewhere}\n{draft.check(game)}"
+  } else if draft.changes(page) != draft.shown {
+    "{changed_elsewhere}\n{draft.check(page)}"
   } else {
     return record_copy(edit game, edit mode, draft.shown)
   }
@@ -257,7 +302,7 @@ const no_room = "That would be more moves than I can keep, so I've recorded none
 
 fn record_copy(edit game: Game, edit mode: Mode, changes: [Change]) -> Text {
   start = game.moves.size
-  moves = changes.map(change => Move { square: change.square, writing: change.now })
+  moves = changes.map(change => change.move())
   game.play_copy(moves) catch refusal {
     return match refusal {
       :too_many_moves => "{no_room} Correct a row, or type \"back\"."

@@ -1,7 +1,7 @@
 // A copy of the paper while it's being typed in and checked. Nothing here changes the game.
 import ./display
-import ./game { Game, Writing }
-import ./grid { Digit, Placement, Square }
+import ./game { Game, Move, Writing }
+import ./grid { Digit, Grid, Placement, Square }
 import ./rows { Rows, how_to_correct }
 
 pub const instructions = """
@@ -15,11 +15,21 @@ pub const instructions = """
     back              drop the copy
   """
 
+// What `show` would show of a game. A copy is given nothing else, so it can't consult the solution.
+pub data Page { printed: Grid, writings: List<Writing>, ruled_out: List<Placement> }
+  where writings.size == 81
+
+pub fn Page.new(game: Game) -> Page {
+  Page { printed: game.puzzle.printed, writings: game.writings(), ruled_out: game.ruled_out }
+}
+
 // What was typed for a square. A row that's left alone is never filled in from the game, which
 // another connection may yet change.
 pub type Entry = same | dot | digit(Digit)
 
 pub data Change { square: Square, was: Writing, now: Writing }
+
+pub fn Change.move(self) -> Move { Move { square: @square, writing: @now } }
 
 pub type Draft {
   pub readonly entries: List<Entry> = [],
@@ -38,49 +48,67 @@ pub fn Draft.prompt(self) -> Text {
 
 // ## Typing
 
-pub fn Draft.respond(edit self, game: Game, words: [Str]) -> Text {
+pub fn Draft.respond(edit self, page: Page, words: [Str]) -> Text {
   match words {
     ["help" | "commands" | "?"] => instructions
-    ["show"] => if @is_complete() { @check(game) } else { @picture(game) }
+    ["show"] => if @is_complete() { @check(page) } else { @picture(page) }
     ["same"] if @is_complete() => rows.Misfit.no_row_left.describe()
-    ["same"] => @set_entries(game, @entries.size, List.filled(9, Entry.same))
-    else => @type_rows(game, words) catch misfit { misfit.describe() }
+    ["same"] => @set_entries(page, @entries.size, List.filled(9, Entry.same))
+    else => @type_rows(page, words) catch misfit { misfit.describe() }
   }
 }
 
-fn Draft.type_rows(edit self, game: Game, words: [Str]) -> Text {
+fn Draft.type_rows(edit self, page: Page, words: [Str]) -> Text {
   typed = rows.parse(words, @row_count())
     else return "I didn't follow that, and you're still copying. Type \"help\" or \"back\"."
-  if first_misprint(game, typed) is some(square) {
+  if first_misprint(page, typed) is some(square) {
     return "{grid.name(square)} is printed, so it has to be copied as it is. Please try again."
   }
 
   entries =
     typed.squares.map(square => if square is some(digit) { Entry.digit(digit) } else { Entry.dot })
-  @set_entries(game, typed.start, entries)
+  @set_entries(page, typed.start, entries)
 }
 
 // Returns the first square whose printed digit was left out or altered.
-fn first_misprint(game: Game, typed: Rows) -> Square? {
+fn first_misprint(page: Page, typed: Rows) -> Square? {
   for at, digit in typed.squares {
-    printed = game.puzzle.printed[typed.start + at]
+    printed = page.printed[typed.start + at]
     if printed is not none and printed != digit { return typed.start + at }
   }
 
   none
 }
 
-fn Draft.set_entries(edit self, game: Game, start: Size, entries: [Entry]) -> Text {
+fn Draft.set_entries(edit self, page: Page, start: Size, entries: [Entry]) -> Text {
   @entries = rows.overwrite(@entries, start, entries)
-  if @is_complete() { @check(game) } else { "" }
+  if @is_complete() { @check(page) } else { "" }
 }
 
 // ## What it means
 
 // Returns what a square would hold once the copy was recorded.
-pub fn Draft.writing(self, game: Game, square: Square) -> Writing {
-  was = game.writing(square)
-  if game.puzzle.printed[square] is not none { return was }
+pub fn Draft.writing(self, page: Page, square: Square) -> Writing {
+  // A copy never pencils, and takes away only pen that the paper lacks, or what a digit replaces.
+  claim if result != page.writings[square] {
+    match result {
+      :pen(digit) => @entries.get(square) == :digit(digit)
+      :blank => @entries.get(square) == :dot and page.writings[square] is :pen(_)
+      :pencil(_) => false
+    }
+  }
+
+  // Where a row was typed, the pen then matches it.
+  claim if page.printed[square] is none {
+    match @entries.get(square) {
+      some(:digit(digit)) => result == :pen(digit)
+      some(:dot) => result is not :pen(_)
+      some(:same) | none => true
+    }
+  }
+
+  was = page.writings[square]
+  if page.printed[square] is not none { return was }
   match @entries.get(square) {
     some(:digit(digit)) => :pen(digit)
     some(:dot) => if was is :pen(_) { :blank } else { was }
@@ -88,22 +116,41 @@ pub fn Draft.writing(self, game: Game, square: Square) -> Writing {
   }
 }
 
-pub fn Draft.changes(self, game: Game) -> List<Change> {
+pub fn Draft.changes(self, page: Page) -> List<Change> {
+  // Just the squares that would differ are listed, once each and in reading order.
+  claim every change in result {
+    change.was == page.writings[change.square]
+      and change.now == @writing(page, change.square)
+      and change.now != change.was
+      and page.printed[change.square] is none
+  }
+
+  claim every square in 0..81 {
+    @writing(page, square) == page.writings[square] or result.any(change => change.square == square)
+  }
+
+  claim every b in 0..result.size {
+    every a in 0..b { result[a].square < result[b].square }
+  }
+
   grid.all_squares()
-    .map(square => Change { square, was: game.writing(square), now: @writing(game, square) })
+    .map(square => Change { square, was: page.writings[square], now: @writing(page, square) })
     .filter(change => change.now != change.was)
 }
 
 // ## Checking
 
-fn Draft.picture(self, game: Game) -> Text {
-  writings = List.filled_by(81, square => @writing(game, square))
-  display.written_grid(game.puzzle.printed, writings, game.ruled_out)
+fn Draft.picture(self, page: Page) -> Text {
+  writings = List.filled_by(81, square => @writing(page, square))
+  display.written_grid(page.printed, writings, page.ruled_out)
 }
 
-pub fn Draft.check(edit self, game: Game) -> Text {
-  @shown = @changes(game)
-  "{@picture(game)}\n{describe(@shown)}{@warnings(game)}{what_next}"
+pub fn Draft.check(edit self, page: Page) -> Text {
+  claim @entries == old @entries and @shown == @changes(page)
+  claim before describe(listed) { listed == (old self).changes(page) }
+
+  @shown = @changes(page)
+  "{@picture(page)}\n{describe(@shown)}{@warnings(page)}{what_next}"
 }
 
 const what_next: Text =
@@ -122,16 +169,16 @@ fn listing(heading: Str, changes: [Change]) -> Text {
 }
 
 // This remarks only on what anyone could see on the paper.
-fn Draft.warnings(self, game: Game) -> Text {
-  digits = grid.from_squares(List.filled_by(81, square => match @writing(game, square) {
+fn Draft.warnings(self, page: Page) -> Text {
+  digits = grid.from_squares(List.filled_by(81, square => match @writing(page, square) {
     :pen(digit) => some(digit)
-    :blank | :pencil(_) => game.puzzle.printed[square]
+    :blank | :pencil(_) => page.printed[square]
   }))
 
   var text = ""
   for square, entry in @entries {
     if entry is :digit(digit)
-        and game.puzzle.printed[square] is none
+        and page.printed[square] is none
         and grid.find_repeat(digits, Placement { square, digit }) is some(other) {
       text.add("Careful: {grid.name(square)} repeats {grid.name(other)}.\n")
     }

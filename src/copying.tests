@@ -5,7 +5,7 @@ type Copier { game: Game, draft: Draft = Draft() }
 
 fn Copier.new() -> Copier { Copier { game: Game(samples.puzzle_of(samples.easy)) } }
 
-fn Copier.say(edit self, line: Str) -> Text { @draft.respond(@game, line.words().list()) }
+fn Copier.say(edit self, line: Str) -> Text { @draft.respond(Page(@game), line.words().list()) }
 
 // Leaves the rest of the rows alone, and returns the check.
 fn Copier.finish(edit self) -> Text {

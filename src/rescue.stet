@@ -65,10 +65,16 @@ pub fn plan(game: Game) -> Rescue? {
   copied = game.copy_of(first_move)
   first = copied else Span { start: first_move, end: first_move + 1 }
   wrong = grid.all_squares().filter(square => game.is_wrong(square))
+  first_squares = wrong.filter(square => is_wrong_since(game, square, first.end))
+  spec culprit = game.moves[first_move].square
+  prove game.is_wrong(culprit)
+  prove grid.all_squares()[culprit] == culprit
+  prove wrong.has(culprit)
+  prove first_squares.has(culprit)
   Rescue {
     first,
     is_in_copy: copied is not none,
-    first_squares: wrong.filter(square => is_wrong_since(game, square, first.end)),
+    first_squares,
     wrong_digits: wrong.filter(square => game.writing(square) is :pen(_)),
     wrong_marks: wrong.filter(square => game.writing(square) is :pencil(_)),
     keep: grid.all_squares().filter(square => {
@@ -109,8 +115,10 @@ fn first_mistake(game: Game) -> Size? {
 
 // Returns whether a square was wrong after the first `count` moves, and has been ever since.
 fn is_wrong_since(game: Game, square: Square, count: Size) -> Bool {
-  at = game.moves[..count].find_last_where(move => move.square == square) else return false
-  game.moves[at..].all(move => move.square != square or game.is_mistake(move))
+  claim result == any at in 0..count { stands(game, at) and game.moves[at].square == square }
+
+  latest = game.moves[..count].find_last_where(move => move.square == square) else return false
+  game.moves[latest..].all(move => move.square != square or game.is_mistake(move))
 }
 
 pub fn Rescue.describe(self) -> Text {

@@ -28,15 +28,33 @@ pub fn keeps_solution_secret(edit a: Game, edit b: Game, mode: Mode, words: [Str
   proved require look_alike(a, b)
   claim result
 
-  if mode is not :copying(_) and commands.parse(words) is some(:hint | :more | :rescue | :mend) {
-    return true
+  if mode is :copying(_) {
+    return copying_keeps_solution_secret(edit a, edit b, mode, words)
   }
 
+  if commands.parse(words) is some(:hint | :more | :rescue | :mend) { return true }
   prove a.writings() == b.writings()
   var a_mode = copy mode, b_mode = copy mode
   respond(edit a, edit a_mode, words) == respond(edit b, edit b_mode, words)
     and a_mode == b_mode
     and look_alike(a, b)
+}
+
+// During a copy, that goes for every line.
+fn copying_keeps_solution_secret(edit a: Game, edit b: Game, mode: Mode, words: [Str]) -> Bool
+    fails nothing {
+  proved require look_alike(a, b) and mode is :copying(_)
+  claim result
+
+  prove a.writings() == b.writings()
+  prove Page(a) == Page(b)
+  var a_mode = copy mode, b_mode = copy mode
+  a_reply = respond(edit a, edit a_mode, words)
+  b_reply = respond(edit b, edit b_mode, words)
+  prove look_alike(a, b)
+  prove a.digits() == b.digits()
+  prove a_mode == b_mode
+  a_reply == b_reply and a_mode == b_mode and look_alike(a, b)
 }
 
 fn look_alike(a: Game, b: Game) -> Bool {
