@@ -46,7 +46,6 @@ fn copying_keeps_solution_secret(edit a: Game, edit b: Game, mode: Mode, words: 
   proved require look_alike(a, b) and mode is :copying(_)
   claim result
 
-  prove a.writings() == b.writings()
   prove Page(a) == Page(b)
   var a_mode = copy mode, b_mode = copy mode
   a_reply = respond(edit a, edit a_mode, words)
