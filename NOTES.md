@@ -32,10 +32,10 @@ None.
 - A game takes 2,000 moves, though `mend` always works. A copy that would pass that is refused whole, and stays at its check. An address may start 200 games a day, and a public one is slowed after 30 wrong codes: until it earns another try, even a right code is refused. A line over 1,024 bytes, one that's left half sent for ten minutes, or six hours of silence ends the connection.
 
 ### Copying
-- Rows are typed in the same forms as printed ones. `same` stands only for the next row, so `row 3 same` is refused. A line that omits or alters a printed digit is refused, naming the first such square.
+- `same` stands only for the next row, so `row 3 same` is refused. A line that omits or alters a printed digit is refused, naming the first such square.
 - `back`, `new`, `quit` and a successful `resume` drop a copy. Any other line that isn't part of copying is refused, and the rows so far stay.
-- A digit replaces other pen or pencil. A dot empties pen, but leaves pencil marks. A square that doesn't change makes no move, and keeps its place in the order.
+- A square that doesn't change makes no move, and keeps its place in the order.
 - The check lists a digit over pencil marks as new. It warns of each pen digit in a typed row that would visibly repeat, even one that was there already. `show` at the check shows it afresh.
 - `done` records nothing, and shows the check afresh, if the squares that would change, or what's now written in them, differ from the last check. Other changes from another connection don't stop it.
-- Each square that changes is one move, numbered in reading order. One `undo` takes back a whole copy, and only that copy.
-- A copy is later than every move before it. If the earliest mistake that stands is in a copy, a rescue names every square whose standing mistake began there, and keeps all of that copy's right entries that are still there.
+- Each copy takes its own `undo`, even when two come running.
+- A copy is later than every move before it, so a square that it takes from one mistake to another counts from the earlier move.
