@@ -521,6 +521,11 @@ test "after any commands, a rescue leaves a game that can be finished" (typed: L
   var solver = Solver()
   for command in typed {
     _ = run(edit solver.game, edit solver.mode, command) catch _ { "" }
+
+    // A copy takes no commands until it ends. This one has a slip in r1c3.
+    if solver.mode is :copying(_) {
+      for line in ["531678{samples.easy[6..]}", "done"] { _ = solver.say(line) }
+    }
   }
 
   for line in ["rescue", "mend"] { _ = solver.say(line) }
