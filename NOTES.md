@@ -1,7 +1,7 @@
 # Notes
 
 ## Open questions
-None.
+- **Should `fits` name a square's only possible digit?** Its ticket asks for every square's list, but a list of one digit is the answer, which rule 5 and SPEC.md keep for the last level of a hint. The ticket doesn't lift that rule, so for now such a square gets no list. To allow it, rule 5 and SPEC.md would need an exception.
 
 ## What must always hold
 1. I only ever play a puzzle that has exactly one solution.
@@ -13,6 +13,8 @@ None.
 7. A move that the coach has confirmed is never lost.
 8. A copy is kept whole or not at all, through crashes and `undo`. Once confirmed, it has made just the changes that I was last shown.
 9. No reply to a copy gives away whether a digit is right.
+10. A list that `fits` gives me has exactly the square's possible digits: those that aren't in its row, column or box, in print or in pen, and that no hint told in full has ruled out of it.
+11. `fits` changes nothing, and never gives away whether something that I've written is right.
 
 ## Other rules
 - A wrong move is accepted like a right one. The coach remarks only on a digit that visibly repeats, and on a full grid.
@@ -39,3 +41,8 @@ None.
 - `done` records nothing, and shows the check afresh, if the squares that would change, or what's now written in them, differ from the last check. Other changes from another connection don't stop it.
 - Each copy takes its own `undo`, even when two come running.
 - A copy is later than every move before it, so a square that it takes from one mistake to another counts from the earlier move.
+
+### What fits
+- A square with just one possible digit gets no list, whether that digit is right or wrong, and even if a hint has already told it.
+- A square where nothing fits gets the same words, since telling the two apart would announce a mistake.
+- Like `show`, `fits` leaves a hint or a rescue where it was. It's refused before `start` and during a copy.
