@@ -4,6 +4,7 @@ part secrecy
 import ./commands { Command }
 import ./copying { Change, Draft, Page }
 import ./display
+import ./fits
 import ./game { Game, Move, Span, Writing, max_moves }
 import ./grid { Digit, Placement, Square }
 import ./hints
@@ -131,6 +132,7 @@ fn run(edit game: Game, edit mode: Mode, command: Command) -> Text {
     :cross(_, _) | :mend => game.moves[..made.size] == made
     :undo =>
       game.moves == made[..(old game).copy_of(made.size - 1)?.start else max(made.size - 1, 0)]
+    :fits(_) => game.moves == made
     :copy_paper | :show | :moves | :hint | :more | :rescue | :back | :commands => game.moves == made
   }
 
@@ -169,6 +171,7 @@ fn run(edit game: Game, edit mode: Mode, command: Command) -> Text {
       none => "There's no move to take back."
     }
     :show => display.game_grid(game)
+    :fits(square) => fits.in_square(game, square)
     :moves => display.moves(game)
     :hint => begin_hint(game, edit mode)
     :more => continue_hint(edit game, edit mode)

@@ -515,6 +515,69 @@ test "the list of commands teaches copy" {
   expect solver.say("commands").contains("\n  copy  ")
 }
 
+// ## What fits
+
+fn no_list(name: Str) -> Text {
+  "I have no list for {name}.\nEither no digit fits there, or a single one does and I won't tell it."
+}
+
+test "fits lists one square's digits, and makes no move" {
+  var solver = Solver()
+  expect solver.say("fits r1c3") == "r1c3 can take 1, 2 or 4."
+  expect solver.say("fits r1c4") == "r1c4 can take 2 or 6."
+  expect solver.say("fits r1c1") == "r1c1 is printed."
+  for line in ["fits r0c1", "fits r1c3 4", "fits r1c3 r1c4", "fits 4"] {
+    expect solver.say(line).starts_with("I didn't follow that.")
+  }
+
+  expect solver.say("moves") == "You haven't made a move yet." and solver == Solver()
+}
+
+test "fits counts pen, right or wrong, and never pencil" {
+  var solver = Solver()
+  for line in ["pencil r1c3 19", "pencil r2c3 2"] { _ = solver.say(line) }
+  expect solver.say("fits r1c3") == "r1c3 can take 1, 2 or 4."
+  _ = solver.say("r3c1 1")
+  expect solver.say("fits r1c3") == "r1c3 can take 2 or 4."
+  expect solver.say("fits r3c1") == "r3c1 has a digit in pen."
+  _ = solver.say("r3c1 2")
+  expect solver.say("fits r1c3") == "r1c3 can take 1 or 4."
+  expect solver.say("fits r3c1") == "r3c1 has a digit in pen."
+  _ = solver.say("undo")
+  expect solver.say("fits r1c3") == "r1c3 can take 2 or 4."
+}
+
+test "a square where nothing fits has no list, and fits leaves a rescue where it was" {
+  var solver = Solver()
+  for line in ["r1c3 2", "r1c6 6"] { _ = solver.say(line) }
+  expect solver.say("fits r1c4") == no_list("r1c4")
+  _ = solver.say("rescue")
+  expect solver.say("fits r9c1") == "r9c1 can take 1, 2 or 3." and solver.mode.prompt() == "rescue"
+  _ = solver.say("mend")
+  expect solver.game.moves.size == 4 and solver.game.digits() == samples.grid_of(samples.easy)
+}
+
+test "fits doesn't tell a square's only digit, whether that's right or wrong" {
+  var solver = Solver()
+  expect solver.say("fits r5c5") == no_list("r5c5")
+
+  // The first leaves r1c4 its true 6, and the second leaves it a false 2.
+  _ = solver.say(each("r1c3 2", "r1c6 6"))
+  expect solver.say("fits r1c4") == no_list("r1c4")
+}
+
+test "fits doesn't tell the digit that a hint has left alone in a square" {
+  var solver = Solver()
+  solver.game.remember_ruled_out([Placement { square: 3, digit: 2 }])
+  expect solver.say("fits r1c4") == no_list("r1c4")
+  expect solver.say("fits r1c3") == "r1c3 can take 1, 2 or 4."
+}
+
+test "the list of commands teaches fits" {
+  var solver = Solver()
+  expect solver.say("commands").contains("\n  fits r4c5  ")
+}
+
 // ## Any dialogue
 
 test "after any commands, a rescue leaves a game that can be finished" (typed: List<Command>) {

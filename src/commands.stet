@@ -11,6 +11,7 @@ pub const summary = """
     copy              catch up by copying in the rows of your paper
     undo              take back the last move, or a whole copy
     show              see the grid and your pencil marks
+    fits r4c5         list a square's possible digits
     moves             see your moves in order
     help, hint        get a hint, a little at a time
     rescue            find where you first went wrong
@@ -26,6 +27,7 @@ pub type Command =
   | copy_paper
   | undo
   | show
+  | fits(Square)
   | moves
   | hint
   | more
@@ -46,6 +48,7 @@ pub fn parse(words: [Str]) -> Command? {
     ["mend"] => :mend
     ["back"] => :back
     ["commands" | "?"] => :commands
+    ["fits", square] => :fits(try parse_square(square))
     ["erase", square] => :erase(try parse_square(square))
     ["pencil", square, _, ..] => :pencil(try parse_square(square), try parse_marks(words[2..]))
     ["cross", square, _, ..] => :cross(try parse_square(square), try parse_marks(words[2..]))
