@@ -132,7 +132,7 @@ fn run(edit game: Game, edit mode: Mode, command: Command) -> Text {
     :cross(_, _) | :mend => game.moves[..made.size] == made
     :undo =>
       game.moves == made[..(old game).copy_of(made.size - 1)?.start else max(made.size - 1, 0)]
-    :fits(_) => game.moves == made
+    :fits(_) | :all_fits => game.moves == made
     :copy_paper | :show | :moves | :hint | :more | :rescue | :back | :commands => game.moves == made
   }
 
@@ -172,6 +172,7 @@ fn run(edit game: Game, edit mode: Mode, command: Command) -> Text {
     }
     :show => display.game_grid(game)
     :fits(square) => fits.in_square(game, square)
+    :all_fits => fits.in_grid(game)
     :moves => display.moves(game)
     :hint => begin_hint(game, edit mode)
     :more => continue_hint(edit game, edit mode)

@@ -517,9 +517,9 @@ test "the list of commands teaches copy" {
 
 // ## What fits
 
-fn no_list(name: Str) -> Text {
-  "I have no list for {name}.\nEither no digit fits there, or a single one does and I won't tell it."
-}
+const why_no_list = "Either no digit fits there, or a single one does and I won't tell it."
+
+fn no_list(name: Str) -> Text { "I have no list for {name}.\n{why_no_list}" }
 
 test "fits lists one square's digits, and makes no move" {
   var solver = Solver()
@@ -573,9 +573,54 @@ test "fits doesn't tell the digit that a hint has left alone in a square" {
   expect solver.say("fits r1c3") == "r1c3 can take 1, 2 or 4."
 }
 
+test "fits alone lists every empty square, a row to a line" {
+  var solver = Solver(samples.nearly_done)
+  if each(false, true) { _ = solver.say("pencil r4c4 3") }
+  expect solver.say("fits") == """
+    r3c8(1,5) r3c9(1,5)
+    r4c1(2,3) r4c4(3,5,9) r4c6(2,9) r4c7(5,9)
+    r5c1(2,3) r5c5(3,5) r5c6(2,9) r5c8(1,5,9) r5c9(1,5)
+    r7c4(3,5,9) r7c5(3,5) r7c7(5,9)
+    r8c1(5,9) r8c8(5,9)
+    r9c1(5,9) r9c4(5,9)
+    """
+}
+
+test "fits alone names the squares that have no list, and still lists the others" {
+  var solver = Solver(samples.nearly_done)
+
+  // These leave r3c9 one digit, and r9c1 none.
+  for line in ["r3c8 1", "r8c1 5", "r9c4 9"] { _ = solver.say(line) }
+  expect solver.say("fits") == """
+    r3c9(?)
+    r4c1(2,3) r4c4(3,5) r4c6(2,9) r4c7(5,9)
+    r5c1(2,3) r5c5(3,5) r5c6(2,9) r5c8(5,9) r5c9(1,5)
+    r7c4(3,5) r7c5(3,5) r7c7(5,9)
+    r8c8(?)
+    r9c1(?)
+    I have no list for a square with a "?".
+    {why_no_list}
+    """
+}
+
+test "fits is refused during a copy, and finds nothing in a full grid, right or wrong" {
+  var solver = Solver()
+  for line in ["copy", each("534", "531") + samples.easy_solution[3..]] {
+    _ = solver.say(line)
+    before = copy solver
+    for refused in ["fits", "fits r1c3"] {
+      expect solver.say(refused).starts_with("I didn't follow that, and you're still copying.")
+      expect solver == before
+    }
+  }
+
+  _ = solver.say("done")
+  expect solver.say("fits") == "There's no empty square."
+}
+
 test "the list of commands teaches fits" {
   var solver = Solver()
-  expect solver.say("commands").contains("\n  fits r4c5  ")
+  expect solver.say("commands").contains("\n  fits r4c5, fits  ")
 }
 
 // ## Any dialogue

@@ -11,7 +11,7 @@ pub const summary = """
     copy              catch up by copying in the rows of your paper
     undo              take back the last move, or a whole copy
     show              see the grid and your pencil marks
-    fits r4c5         list a square's possible digits
+    fits r4c5, fits   list what can go in a square, or in every square
     moves             see your moves in order
     help, hint        get a hint, a little at a time
     rescue            find where you first went wrong
@@ -28,6 +28,7 @@ pub type Command =
   | undo
   | show
   | fits(Square)
+  | all_fits
   | moves
   | hint
   | more
@@ -41,6 +42,7 @@ pub fn parse(words: [Str]) -> Command? {
     ["copy"] => :copy_paper
     ["undo"] => :undo
     ["show"] => :show
+    ["fits"] => :all_fits
     ["moves"] => :moves
     ["help" | "hint"] => :hint
     ["more"] => :more

@@ -52,7 +52,7 @@ pub fn written_grid(printed: Grid, writings: [Writing], hinted: [Placement]) -> 
   text
 }
 
-fn square_with(square: Square, digits: [Digit]) -> Text {
+pub fn square_with(square: Square, digits: [Digit]) -> Text {
   listed = if digits.is_empty() { "none" } else { digits.map(digit => "{digit}").join(",") }
   "{grid.name(square)}({listed})"
 }

@@ -38,3 +38,27 @@ pub fn in_square(game: Game, square: Square) -> Text {
     :no_list => "I have no list for {name}.\n{why_no_list}"
   }
 }
+
+pub fn in_grid(game: Game) -> Text {
+  fits = survey(game)
+  var lines = List<Text>()
+  for row in grid.all_squares().chunks(9) {
+    entries = row.filter_map(square => entry(square, fits[square]))
+    if not entries.is_empty() { lines.push(entries.join(" ")) }
+  }
+
+  if lines.is_empty() { return "There's no empty square." }
+  if fits.has(:no_list) {
+    lines.push("I have no list for a square with a \"?\".\n{why_no_list}")
+  }
+
+  lines.join("\n")
+}
+
+fn entry(square: Square, fit: Fit) -> Text? {
+  match fit {
+    :printed | :in_pen => none
+    :listed(digits) => display.square_with(square, digits)
+    :no_list => "{grid.name(square)}(?)"
+  }
+}

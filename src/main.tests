@@ -409,6 +409,42 @@ test "new, quit and resume drop a copy, and a wrong code or start doesn't" {
   })
 }
 
+// ## What fits
+
+test "fits is refused before start, and then answers in any capitals, even with a full disk" {
+  with_server(() => {
+    for (line, prompt) in [("new", "row 1> "), (samples.easy[..], "check> ")] {
+      _ = send("a", line)
+      for refused in ["fits", "fits r1c3"] {
+        reply = send("a", refused)
+        expect reply.contains("the game hasn't started yet") and reply.ends_with(prompt)
+      }
+    }
+
+    _ = send("a", "start")
+    set_disk_fault(:full, optional: true)  // Nothing should be written, so nothing runs into it.
+    expect send("a", "FITS R1C4") == "r1c4 can take 2 or 6.\r\nplay> "
+  })
+}
+
+test "fits leaves a hint where it was, and heeds it once it's told in full, even after a restart" {
+  with_server(() => {
+    resume = start_game("a", samples.nearly_done)
+    _ = send("a", "hint")
+    expect send("a", "fits").ends_with("r9c4(5,9)\r\nhint> ")
+    expect send("a", "more").starts_with("Try pointing.")
+    expect send("a", "fits r4c4") == "r4c4 can take 3, 5 or 9.\r\nhint> "
+    expect send("a", "more").ends_with("So you can rule out 9 in r4c4.\r\nplay> ")
+    expect send("a", "fits r4c4") == "r4c4 can take 3 or 5.\r\nplay> "
+
+    kill()
+    start([])
+    _ = send("b", resume)
+    expect send("b", "fits r4c4") == "r4c4 can take 3 or 5.\r\nplay> "
+    expect send("b", "fits").contains("r4c1(2,3) r4c4(3,5) r4c6(2,9)")
+  })
+}
+
 // ## Limits for each address
 
 // A scene's callers are all local, and those are never slowed. This makes them one public address,

@@ -28,6 +28,10 @@ pub fn puzzle_of(text: Str) -> Puzzle {
 pub const moderate =
   "4.....8.5.3..........7......2.....6.....8.4......1.......6.3.7.5..2.....1.4......"
 
+// Every empty square has several possible digits, and the first hint is pointing.
+pub const nearly_done =
+  "7561432894192857638237964...68.1..74.478..6..195467832682..1.47.716243.8.34.78126"
+
 // Between them, these call for every technique.
 pub const hard: List<Text> = [
   ".7..2..4.2..34........9...84....8.29..32..5....9...81.54............416....56....",
