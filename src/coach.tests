@@ -618,6 +618,27 @@ test "fits is refused during a copy, and finds nothing in a full grid, right or 
   expect solver.say("fits") == "There's no empty square."
 }
 
+test "all through a hard puzzle, a skeptic agrees with a careless solver's lists" {
+  printed = each(samples.hard)
+  var solver = Solver(printed), paper = Paper { digits: samples.grid_of(printed) }
+  var rng = random.new(1)
+  while paper.digits.has(none) {
+    var careless = copy solver
+    for _ in 0..4 { careless.scribble(edit rng) }
+    scribbled = Paper { digits: careless.game.digits(), ruled_out: paper.ruled_out }
+    scribbled.check_fits(textbook.rows[rng.below(9)], line => careless.say(line))
+
+    area = solver.say("hint")
+    :hint(step, _) = copy solver.mode else panic("the coach is stuck")
+    technique = solver.say("more")
+    paper.check_fits([], line => solver.say(line))
+    if paper.hear(step.technique, [area, technique, solver.say("more")]) is some(given) {
+      paper.digits[given.square] = given.digit
+      _ = solver.say("{grid.name(given.square)} {given.digit}")
+    }
+  }
+}
+
 test "the list of commands teaches fits" {
   var solver = Solver()
   expect solver.say("commands").contains("\n  fits r4c5, fits  ")

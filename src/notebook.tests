@@ -1,6 +1,7 @@
 // A plain model of the easy puzzle's moves, copies and rescues, written from README.md and
 // NOTES.md. It shares no logic with the coach, and checks only the words that a solver would see.
 import ./samples
+import ./skeptic
 import ./wording { blanks }
 
 // There are few squares and digits, so that moves often meet. r1c1 is printed.
@@ -138,6 +139,14 @@ pub fn Notebook.compare(self, say: fn(Str) -> Text) {
   expect say("moves") == @listing()
   expect say("rescue") == @rescue()
   @check_grid(say("show").lines())
+
+  var paper = skeptic.Paper { digits: samples.grid_of(samples.easy) }
+  for spot in Spot.all {
+    entry = @entry(spot)
+    if entry.tool is :pen { paper.digits[spot.square] = entry.digits[0] }
+  }
+
+  paper.check_fits(Spot.all.map(spot => spot.square), say)
 }
 
 fn Notebook.listing(self) -> Text {

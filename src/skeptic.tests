@@ -42,6 +42,38 @@ pub fn Paper.hear(edit self, technique: Technique, levels: [Text]) -> Placement?
   none
 }
 
+// Checks the reply to `fits`, and to `fits` of each empty square among those asked about.
+pub fn Paper.check_fits(self, asked: [Int], say: fn(Str) -> Text) {
+  var lines = List<Text>()
+  for row, squares in textbook.rows {
+    var entries = List<Text>()
+    for column, square in squares {
+      if @digits[square] is not none { continue }
+      name = "r{row + 1}c{column + 1}"
+      possible = placements[square * 9..][..9].filter(mark => @is_possible(mark))
+      digits = possible.map(mark => "{mark.digit}")
+      entries.push(if digits.size > 1 { "{name}({digits.join(",")})" } else { "{name}(?)" })
+      if asked.has(square) { check_list(say("fits {name}"), name, digits) }
+    }
+
+    if entries.size > 0 { lines.push(entries.join(" ")) }
+  }
+
+  (listed, why) = say("fits").cut_text("\nI have no list")
+  expect listed == if lines.is_empty() { "There's no empty square." } else { lines.join("\n") }
+  expect (why is not none) == listed.contains("?")
+}
+
+fn check_list(reply: Str, name: Str, digits: [Text]) {
+  if digits.size > 1 {
+    [listed] = blanks(reply, "{name} can take _.") else panic("can't read: {reply}")
+    expect wording.items(listed, "or") == digits
+  } else {
+    [rest] = blanks(reply, "I have no list for {name}._") else panic("can't read: {reply}")
+    expect not rest.bytes.any(byte => byte.is_digit())
+  }
+}
+
 // A question asks which digit goes in one square, or where one digit goes in a house.
 data Question {
   squares: List<Int>,

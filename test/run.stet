@@ -35,6 +35,8 @@ fn try_largest_inputs(port: net.Port) {
 
   ask(client, "r1c3 4", "as many moves as I can keep")
   ask(client, "moves", "Move 2000:")
+  ask(client, "fits r1c3", "r1c3 can take 1, 2 or 4.")
+  ask(client, "fits", "r9c7(1,3,4,6)\r\nI have no list")
   ask(client, "hint", "Look at the top-middle box.")
   ask(client, "rescue", "You first went wrong at move 1, in r1c3.")
   ask(client, "mend", "Everything that's left is right.")
