@@ -4,7 +4,7 @@ part secrecy
 import ./commands { Command }
 import ./copying { Change, Draft, Page }
 import ./display
-import ./fits
+import ./fits { Fit }
 import ./game { Game, Move, Span, Writing, max_moves }
 import ./grid { Digit, Placement, Square }
 import ./hints
@@ -114,6 +114,16 @@ fn run(edit game: Game, edit mode: Mode, command: Command) -> Text {
       == ((old game).is_wrong(square) or crossed.has(game.puzzle.answers()[square]))
   }
 
+  // **What fits.** Asking changes nothing, and leaves a hint or a rescue where it was.
+  claim if command is :fits(_) | :all_fits { succeeds and game == old game and mode == old mode }
+
+  // What's told is about the square that was asked for, in the game as it is now.
+  claim before Fit.describe(told, square) {
+    command == :fits(square) and told == fits.survey(old game)[square]
+  }
+
+  claim before fits.describe_all(told) { told == fits.survey(old game) }
+
   // **Printed digits.** No command swaps the game for one with another puzzle.
   claim game.puzzle == (old game).puzzle
 
@@ -171,8 +181,8 @@ fn run(edit game: Game, edit mode: Mode, command: Command) -> Text {
       none => "There's no move to take back."
     }
     :show => display.game_grid(game)
-    :fits(square) => fits.in_square(game, square)
-    :all_fits => fits.in_grid(game)
+    :fits(square) => fits.survey(game)[square].describe(square)
+    :all_fits => fits.describe_all(fits.survey(game))
     :moves => display.moves(game)
     :hint => begin_hint(game, edit mode)
     :more => continue_hint(edit game, edit mode)

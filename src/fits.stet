@@ -4,34 +4,94 @@ import ./game { Game }
 import ./grid { Digit, Grid, Placement, Square }
 
 // What the coach will say of a square.
-type Fit = printed | in_pen | listed(List<Digit>) | no_list
+pub type Fit = printed | in_pen | listed(List<Digit>) | no_list
 
 // Returns one for each square.
-fn survey(game: Game) -> List<Fit> {
-  digits = game.digits()
+pub fn survey(game: Game) -> List<Fit> {
+  claim result.size == 81
+  claim every square in 0..81 {
+    (result[square] is :printed) == (game.puzzle.printed[square] is not none)
+      and (result[square] is :in_pen) == (game.writing(square) is :pen(_))
+  }
+
+  claim every square in 0..81 {
+    result[square].is_true_of(game.digits(), game.ruled_out, square)
+  }
+
+  // **Never misled.** Unless a digit in pen is wrong, no list leaves out its square's true digit.
+  claim every square in 0..81 {
+    if result[square] is :listed(listed) and not game.has_wrong_digit() {
+      listed.has(game.puzzle.answers()[square])
+    }
+  }
+
+  survey_from(game.puzzle.printed, game.digits(), game.ruled_out)
+}
+
+// This isn't given the game, so it can't consult the solution.
+fn survey_from(printed: Grid, digits: Grid, ruled_out: [Placement]) -> List<Fit> {
   List.filled_by(81, square => {
-    if game.puzzle.printed[square] is not none { return Fit.printed }
+    if printed[square] is not none { return Fit.printed }
     if digits[square] is not none { return Fit.in_pen }
-
-    // A list of one digit would be the answer, which only the last level of a hint may tell.
-    possible = possible_digits(digits, game.ruled_out, square)
-    if possible.size < 2 { Fit.no_list } else { Fit.listed(possible) }
+    fit_of_empty(digits, ruled_out, square)
   })
 }
 
-fn possible_digits(digits: Grid, ruled_out: [Placement], square: Square) -> List<Digit> {
-  List.filled_by(9, at => Digit(at + 1)).filter(digit => {
+spec fn is_possible(digits: Grid, ruled_out: [Placement], square: Square, digit: Digit) -> Bool {
+  not ruled_out.has(Placement { square, digit })
+    and every other in 0..81 { not grid.sees(other, square) or digits[other] != digit }
+}
+
+// **Exact.** A list has just the possible digits, lowest first, and there are at least two. A
+// square goes without one only if it has fewer.
+spec fn Fit.is_true_of(self, digits: Grid, ruled_out: [Placement], square: Square) -> Bool {
+  match self {
+    :printed | :in_pen => digits[square] is not none
+    :listed(listed) => listed.size >= 2
+      and (every at in 1..listed.size { listed[at - 1] < listed[at] })
+      and every digit: Digit {
+        listed.has(digit) == is_possible(digits, ruled_out, square, digit)
+      }
+    :no_list => every a: Digit {
+      every b: Digit {
+        if is_possible(digits, ruled_out, square, a) and is_possible(digits, ruled_out, square, b) {
+          a == b
+        }
+      }
+    }
+  }
+}
+
+fn fit_of_empty(digits: Grid, ruled_out: [Placement], square: Square) -> Fit {
+  claim result is :listed(_) | :no_list
+  claim result.is_true_of(digits, ruled_out, square)
+
+  var possible = List<Digit>()
+  for digit in 1..10 {
+    invariant every other: Digit {
+      possible.has(other) == (other < digit and is_possible(digits, ruled_out, square, other))
+    }
+
+    invariant every at in 1..possible.size { possible[at - 1] < possible[at] }
+
     placement = Placement { square, digit }
-    grid.find_repeat(digits, placement) is none and not ruled_out.has(placement)
-  })
+    if grid.find_repeat(digits, placement) is none and not ruled_out.has(placement) {
+      possible.push(digit)
+    }
+  }
+
+  // A list of one digit would be the answer, which only the last level of a hint may tell.
+  if possible.size < 2 { :no_list } else { :listed(possible) }
 }
+
+// ## Words
 
 // The two cases read alike, since saying that nothing fits would announce a mistake.
 const why_no_list = "Either no digit fits there, or a single one does and I won't tell it."
 
-pub fn in_square(game: Game, square: Square) -> Text {
+pub fn Fit.describe(self, square: Square) -> Text {
   name = grid.name(square)
-  match survey(game)[square] {
+  match self {
     :printed => "{name} is printed."
     :in_pen => "{name} has a digit in pen."
     :listed(digits) => "{name} can take {display.digit_list(digits, "or")}."
@@ -39,8 +99,7 @@ pub fn in_square(game: Game, square: Square) -> Text {
   }
 }
 
-pub fn in_grid(game: Game) -> Text {
-  fits = survey(game)
+pub fn describe_all(fits: [Fit]) -> Text {
   var lines = List<Text>()
   for row in grid.all_squares().chunks(9) {
     entries = row.filter_map(square => entry(square, fits[square]))

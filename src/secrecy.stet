@@ -34,6 +34,7 @@ pub fn keeps_solution_secret(edit a: Game, edit b: Game, mode: Mode, words: [Str
 
   if commands.parse(words) is some(:hint | :more | :rescue | :mend) { return true }
   prove a.writings() == b.writings()
+  prove a.digits() == b.digits()
   var a_mode = copy mode, b_mode = copy mode
   respond(edit a, edit a_mode, words) == respond(edit b, edit b_mode, words)
     and a_mode == b_mode
