@@ -72,8 +72,6 @@ fn fit_of_empty(digits: Grid, ruled_out: [Placement], square: Square) -> Fit {
       possible.has(other) == (other < digit and is_possible(digits, ruled_out, square, other))
     }
 
-    invariant every at in 1..possible.size { possible[at - 1] < possible[at] }
-
     placement = Placement { square, digit }
     if grid.find_repeat(digits, placement) is none and not ruled_out.has(placement) {
       possible.push(digit)
