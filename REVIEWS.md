@@ -28,3 +28,36 @@ Each of these was seen. The first four follow README.md or NOTES.md.
 - **Saving:** a kill and a restart, a second server on the same folder, a folder reached through a link, and games saved before `copy` existed. With each data file cut short or removed, the server lost nothing, refused to start, or logged that it had dropped a torn end.
 
 Not tried: the time limits, the 90 days, a full disk and a public address, which src/main.tests simulates.
+
+## 2027-01-08, second review, at 26c3660
+This one went where the first didn't: failing disks, the clock, the time limits and terminals. It found one small bug, which needs a failing disk. No confirmed move was lost while the clock was right.
+
+### Bug
+**After a doubtful save, `moves` and `show` say that nothing has changed, even when it has.**
+- **Input:** Start the sample, and play `r1c3 4` and `r1c4 6`. Make the disk fail, with `strace -f -p PID -e inject=fdatasync,fsync,ftruncate:error=EIO`. Type `undo`, which says "I can't tell whether that was saved. Please check before you go on." Check with `moves` or `show`. Then restart the server, and resume.
+- **Right answer:** The moves or the grid, or else that the coach can't check yet. Neither command saves anything, and the coach still doesn't know what became of the `undo`.
+- **What it did:** Both said "I couldn't save that, so nothing has changed. Please try again in a little while.", which reads as the answer about the `undo`. `resume` also still showed the 6. But after the restart move 2 was gone, so a solver who tries again takes back move 1 too. With only the syncs failing, the replies were the same, and move 2 stayed.
+
+### For the owner to decide
+Each of these was seen.
+- **Should a wrong clock be able to delete games?** One start with the server's clock a year fast deleted a game that had just been played, for good, and logged nothing about it. With the clock a year slow, `r1c4 6` was confirmed, and the game vanished in mid-play within five seconds of the clock's being put right. That could happen on a household machine with no clock battery.
+- **Should a solver who works out a hint alone get the next one?** On the puzzle below, `hint` and `more` name pointing. Find it yourself, and type `pencil r4c4 359` and `cross r4c4 9`. `hint` gives the same hint again. As NOTES.md says, hints ignore pencil marks, so the way past it is to ask for its answer, and the coach doesn't say so.
+
+      7561432894192857638237964...68.1..74.478..6..195467832682..1.47.716243.8.34.78126
+
+- **Should a hint count as told if its last level never arrived?** On that puzzle, send the second `more` and hang up without reading. After `resume`, `fits r4c4` gives 3 or 5, and the reasoning can't be had again. README.md says that only a hint "you've heard in full" counts.
+- **Should `undo` take back another connection's work unasked?** A plays `r1c3 1`, and B copies in 50 squares. A's `undo`, meant for r1c3, takes back B's whole copy. It says so afterwards, but there's no redo.
+- **Should the coach cope with telnet's own bytes?** Option bytes before the first row, a byte-order mark or a backspace make a line "not understood". A lone telnet keep-alive counts as a half-sent line, so the coach hangs up after ten minutes. I sent these bytes by hand, with no real telnet.
+
+### Tried, with nothing wrong
+- **The hidden quad,** which the first review never met, is right at all three levels. It comes up in this puzzle.
+
+      9.15...46425.9..8186..1..2.5.2.......19...46.6.......2196.4.2532...6.817.....1694
+
+- **Time:** a half-sent line was taken after 9½ real minutes, and not after 10½. That much silence was fine before `start`, in play and in a copy. On a shifted clock, a game was kept at 89.9 days and gone at 90.1, and an `undo` renewed it.
+- **A full or slow disk:** with writes failing, moves were refused, `moves` and `fits` still worked, and play went on once there was room. A move whose sync took 15 s was kept.
+- **Restarts while busy:** 60 stops and kills, with 60 connections filling their games to nearly 2,000 moves. No confirmed move was lost, and no start took over half a second where I timed it. Other files in the data folder were left alone.
+- **Callers:** 40,000 hints on one connection, 20,000 sent at once (another solver waited 40 ms at most), a client that never reads, a piped script that closes its end, and a full listener, which told newcomers that it was busy.
+- **Slow grids:** 16 processor-minutes of breeding them found none worse than the one in src/puzzle.tests.
+
+Not tried: the six hours, and a public address.
