@@ -272,6 +272,38 @@ test "a game is forgotten 90 days after its last move" {
   })
 }
 
+test "a game outlasts a start with the clock a year fast" {
+  with_server(() => {
+    resume = start_game("before")
+    _ = send("before", "r1c3 4")
+    for shift in [day * 365, day * -365] {
+      send_sigterm()
+      move_clock(shift)
+      start([])
+      wait(1m)
+    }
+
+    expect send("after", resume).contains("row 1> Welcome back.")
+    expect send("after", "moves") == "Move 1: 4 in r1c3\r\nplay> "
+    expect send("after", wrong_code) == "I have no game with that code.\r\nplay> "
+  })
+}
+
+test "a game outlasts a slow clock's being put right" {
+  with_server(() => {
+    move_clock(day * -365)
+    resume = start_game("before")
+    _ = send("before", "r1c3 4")
+    move_clock(day * 365)
+    wait(1m)
+    expect send("before", "r1c4 6") == "Move 2: 6 in r1c4.\r\nplay> "
+
+    start([])
+    _ = send("after", resume)
+    expect send("after", "moves") == "Move 1: 4 in r1c3\r\nMove 2: 6 in r1c4\r\nplay> "
+  })
+}
+
 // ## Copies
 
 // Types a copy whose first rows are given, with `same` for the rest, and returns the check.
