@@ -30,6 +30,10 @@ pub State is saved_state.Stored {
     })
 
     tx.guard_rule("the printed digits never change", is_print_fixed)
+
+    is_all_kept = after.games.all_changes(before.games, (_, _, now) => now is not none)
+    kept_games = tx.keeps_rule("a game is never removed", is_all_kept)
+    proved require kept_games
   }
 }
 

@@ -14,3 +14,14 @@ test "a saved game can be played, but can't be given other printed digits" {
   saved_state.run_rules(before, after, edit tx)
   expect (tx.broken_rule is none) == (printed == samples.easy)
 }
+
+test "a saved game can't be removed" {
+  var before = State {}
+  before.add_game("code", Game(samples.puzzle_of(samples.easy)), Moment.epoch())
+
+  var after = copy before, tx = saved_state.fake_tx("", Moment.epoch())
+  after.games.remove("code")
+  tx.skip_proof()
+  saved_state.run_rules(before, after, edit tx)
+  expect tx.broken_rule is not none
+}
