@@ -10,7 +10,7 @@
 4. A hint uses the easiest technique that the coach knows and that applies.
 5. I'm told no digit until I ask for the last level of a hint.
 6. A rescue finds my earliest mistake, and never pretends to know the order within a copy. It never has me strike out a right entry or keep a wrong one.
-7. A move that the coach has confirmed is never lost.
+7. A move that the coach has confirmed is never lost, whatever the clock says.
 8. A copy is kept whole or not at all, through crashes and `undo`. Once confirmed, it has made just the changes that I was last shown.
 9. No reply to a copy gives away whether a digit is right.
 10. A list that `fits` gives me has exactly the square's possible digits: those that aren't in its row, column or box, in print or in pen, and that no hint told in full has ruled out of it.
@@ -30,7 +30,7 @@
 - `mend` makes one move for each square that it empties, and `undo` takes them back one at a time.
 - Several connections may share a game. If one changes what another's hint or rescue would say, that hint or rescue begins again.
 - Capitals don't matter, and a line that isn't understood changes nothing and leaves the connection open.
-- A game is saved, and kept for 90 days after its last change. Rows that were typed before `start`, or before a copy's `done`, aren't saved.
+- Rows that were typed before `start`, or before a copy's `done`, aren't saved.
 - A game takes 2,000 moves, though `mend` always works. A copy that would pass that is refused whole, and stays at its check. An address may start 200 games a day, and a public one is slowed after 30 wrong codes: until it earns another try, even a right code is refused. A line over 1,024 bytes, one that's left half sent for ten minutes, or six hours of silence ends the connection.
 
 ### Copying

@@ -35,7 +35,6 @@ fn serve(address: net.Address) {
     port => Console.line("listening on {address.line_with_port(port)}"),
     connection => talk.handle_connection(edit connection),
     talk.send_goodbye,
-    background: state.forget_old_games,
   )
   if not has_listened { tasks.quit(1) }
 }

@@ -255,20 +255,13 @@ test "a line has ten minutes to be finished" {
   })
 }
 
-fn let_days_pass(days: Int) {
-  move_clock(day * days)
-  wait(5s)
-}
-
-test "a game is forgotten 90 days after its last move" {
+test "a game is still there after years without a move" {
   with_server(() => {
     resume = start_game("a")
-    let_days_pass(89)
-    _ = send("a", "r1c3 4")
-    let_days_pass(89)
+    move_clock(day * 3_650)
+    wait(5s)
     expect send("b", resume).contains("row 1> Welcome back.")
-    let_days_pass(2)
-    expect send("a", "show").contains("no game") and send("c", resume).contains("no game")
+    expect send("a", "r1c3 4").starts_with("Move 1")
   })
 }
 

@@ -1,22 +1,13 @@
 // The saved games, and the rules that every change to them has to follow.
-import server/jobs
 import server/saved_state
 import server/store
 import ./game { Game }
 
-pub const days_kept = 90
-
+// `changed` is by the machine's clock, which may be wrong, so nothing goes by it.
 data Saved { game: Game, changed: Moment }
-data SavedIndexes { expires: store.Due }
 
-SavedIndexes is store.Indexes<Text, Saved> {
-  fn add_keys(edit self, _code: Text, saved: Saved) {
-    @expires.add(saved.changed + 24h * days_kept)
-  }
-}
-
-// Games are kept by their codes.
-pub type State { games: store.Table<Text, Saved, store.InMemory, SavedIndexes> = store.Table() }
+// Games are kept for good, by their codes.
+pub type State { games: store.Table<Text, Saved> = store.Table() }
 
 pub State is store.Tables
 
@@ -46,10 +37,3 @@ pub fn State.add_game(edit self, code: Str, game: Game, now: Moment) {
 pub fn State.save_game(edit self, code: Str, game: Game, now: Moment) {
   @games.put(code, Saved { game, changed: now })
 }
-
-// This runs until the server stops.
-pub fn forget_old_games() {
-  jobs.when_due(database, state => state.games.times(it => it.expires), forget)
-}
-
-fn forget(edit state: State, edit _tx: saved_state.Tx, code: Str) { state.games.remove(code) }

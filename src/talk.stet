@@ -11,7 +11,7 @@ import ./commands
 import ./display
 import ./game { Game }
 import ./setup { Setup }
-import ./state { database, days_kept }
+import ./state { database }
 
 const max_line_size = 1_024
 
@@ -105,9 +105,6 @@ fn start(connection: listener.Connection, edit stage: Stage) -> Text {
   "{way_back(stage)}{commands.summary}"
 }
 
-const no_such_game =
-  "I have no game with that code. I keep each for {days_kept} days after its last move."
-
 fn resume(connection: listener.Connection, edit stage: Stage, code: Str) -> Text {
   caller = auth_throttle.from_conn(connection.socket)
   match auth_throttle.attempt(caller, () => database.state().game(code)) {
@@ -115,7 +112,7 @@ fn resume(connection: listener.Connection, edit stage: Stage, code: Str) -> Text
       stage = :playing(code, :play)
       "Welcome back.\n{display.game_grid(game)}"
     }
-    :invalid => no_such_game
+    :invalid => "I have no game with that code."
     :try_later => "That's too many wrong codes. Please try again in a minute."
   }
 }
@@ -123,7 +120,7 @@ fn resume(connection: listener.Connection, edit stage: Stage, code: Str) -> Text
 // Each line is one change to the store, so two connections can share a game.
 fn play(code: Str, edit mode: Mode, words: [Str]) -> Text {
   (reply, next_mode) = database.change(rules.no_caller(), (state, tx) => {
-    saved = state.game(code) else return (no_such_game, Mode.play)
+    saved = state.game(code) else panic("a game is never removed")
     var game = copy saved, draft_mode = copy mode
     answer = coach.respond(edit game, edit draft_mode, words)
     if game != saved { state.save_game(code, game, tx.now) }
