@@ -1,5 +1,6 @@
 // These tests run the real main on a simulated network, disk and clock.
 import net
+import system
 import tasks
 import server/scenarios {
   checkpoint, day, kill, move_clock, power_loss, send_sigterm, set_disk_fault, start, wait,
@@ -467,6 +468,84 @@ test "fits leaves a hint where it was, and heeds it once it's told in full, even
     _ = send("b", resume)
     expect send("b", "fits r4c4") == "r4c4 can take 3 or 5.\r\nplay> "
     expect send("b", "fits").contains("r4c1(2,3) r4c4(3,5) r4c6(2,9)")
+  })
+}
+
+// ## Saves in doubt
+
+// A scene's disk can fail its syncs. This has it fail truncations too, so that a save whose sync
+// has failed can't be taken back.
+shared port DiskHealth = Health { is_failing, set_failing }
+
+type Health { failing: Bool = false }
+
+fn Health.is_failing(self) -> Bool { @failing }
+
+fn Health.set_failing(edit self, failing: Bool) { @failing = failing }
+
+with DiskHealth = Health {}
+
+type WornDisk {}
+
+WornDisk is Disk {
+  fn truncate_and_reopen(self, file: system.OpenFile, size: Int) -> Disk.truncate_and_reopen {
+    if DiskHealth.is_failing() { :failed(:other) } else { Disk.truncate_and_reopen(file, size) }
+  }
+
+  forward open, open_like, open_to_change, open_above, save_target, draft, draft_in_turn
+  forward draft_like, create_to_replace, publish, copy_range, read_at, read_at_yielding, write_at
+  forward sync, sync_yielding, resize, reserve, size, stat_file, lock, is_locked, sync_parent
+  forward unlink, keep_open, free_space, close, real_path
+}
+
+fn with_worn_disk(scenario: fn()) {
+  scenarios.run(
+    () => {
+      with Disk = WornDisk {} { main() }
+    },
+    settings: ["--listen", "127.0.0.1:8090"],
+    scenario,
+  )
+}
+
+fn set_disk_failing(is_failing: Bool) {
+  DiskHealth.set_failing(is_failing)
+  set_disk_fault(if is_failing { :error } else { :ok })
+}
+
+const cant_tell = "I can't tell whether that was saved. Please check before you go on.\r\n"
+
+const cant_check: Text = "I can't check the game yet, because a save is in doubt.\r\n"
+  + "When I can, look at \"moves\" before you repeat anything.\r\n"
+
+fn cant_check_for(command: Str) -> Text {
+  "{cant_check}Please try \"{command}\" again in a little while.\r\n"
+}
+
+test "after a doubtful undo, the coach can't check the game until the disk is sound" {
+  with_worn_disk(() => {
+    resume = start_game("a")
+    for line in ["r1c3 4", "r1c4 6"] { _ = send("a", line) }
+    _ = send("b", "")
+
+    set_disk_failing(true)
+    expect send("a", "undo") == "{cant_tell}play> "
+    for line in ["moves", "show", "fits r1c4", "undo"] {
+      expect send("a", line) == "{cant_check}play> "
+    }
+
+    expect send("b", resume) == "{cant_check_for("resume")}row 1> "
+
+    is_restarted = each(true, false)
+    if is_restarted { kill() }
+    set_disk_failing(false)
+    if is_restarted { start([]) }
+
+    // A restart finds the undo on the disk. A server that's still running takes it off.
+    expect send("c", resume).contains("Welcome back.")
+    second = if is_restarted { "" } else { "Move 2: 6 in r1c4\r\n" }
+    expect send("c", "moves") == "Move 1: 4 in r1c3\r\n{second}play> "
+    expect send("c", "r9c1 3").starts_with("Move")
   })
 }
 
