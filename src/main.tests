@@ -549,6 +549,85 @@ test "after a doubtful undo, the coach can't check the game until the disk is so
   })
 }
 
+// Each list of lines ends with a different kind of save.
+const saves: List<List<Text>> = [
+  ["r4c1 2"],
+  ["pencil r4c1 23"],
+  ["r4c1 2", "undo"],
+  ["r4c1 9", "rescue", "mend"],
+  ["hint", "more", "more"],
+  ["copy", samples.nearly_done.replace(".", "9"), "done"],
+  ["new", samples.easy, "start"],
+]
+
+test "whichever save is in doubt, no connection is told of the game, whatever it was doing" {
+  lines = each(saves)
+  with_worn_disk(() => {
+    resume = start_game("saver", samples.nearly_done)
+    for line in lines[..lines.size - 1] { _ = send("saver", line) }
+
+    for name in ["play", "hint", "copy"] { _ = send(name, resume) }
+    _ = send("hint", "hint")
+    _ = reach_check("copy", [])
+    _ = send("new", samples.easy)
+
+    set_disk_failing(true)
+    expect send("saver", lines[lines.size - 1]).starts_with(cant_tell)
+    for (name, prompt) in [("play", "play> "), ("hint", "hint> "), ("copy", "copy check> ")] {
+      for line in ["show", "moves", "fits", "hint", "more", "rescue", "r9c1 5", "undo", "done"] {
+        expect send(name, line) == "{cant_check}{prompt}"
+      }
+
+      expect send(name, resume) == "{cant_check_for("resume")}{prompt}"
+    }
+
+    expect send("new", "start") == "{cant_check_for("start")}check> "
+    expect send("new", wrong_code) == "I have no game with that code.\r\ncheck> "
+
+    set_disk_failing(false)
+    expect send("hint", "more").starts_with("Try pointing.")
+    expect send("new", "start").starts_with("To come back")
+  })
+}
+
+// Has three connections each try to save, while two more look at the game. Returns their replies.
+fn save_and_look_at_once(resume: Str, make_disk_fail: fn()) -> List<Text> {
+  lines = ["r1c4 6", "undo", "r9c1 3", "moves", resume]
+  for i in 0..5 { _ = send("guest-{i}", resume) }
+
+  make_disk_fail()
+  simulate(only: [], () => tasks.map_index(5, i => send("guest-{i}", lines[i])))
+}
+
+test "of lines that are sent at once as the disk fails, none is told that nothing has changed" {
+  with_worn_disk(() => {
+    resume = start_game("owner")
+    _ = send("owner", "r1c3 4")
+    (listed, welcome) = (send("owner", "moves"), send("owner", resume))
+    replies = save_and_look_at_once(resume, () => set_disk_failing(true))
+
+    (unsure, unchecked) = ("{cant_tell}play> ", "{cant_check}play> ")
+    expect replies[..3].has(unsure)
+    expect replies[..3].all(reply => reply == unsure or reply == unchecked)
+
+    // A look may come before any of the saves.
+    expect replies[3] == listed or replies[3] == unchecked
+    expect replies[4] == welcome or replies[4] == "{cant_check_for("resume")}play> "
+  })
+}
+
+test "of lines that are sent at once to a full disk, each save is refused and each look works" {
+  with_server(() => {
+    resume = start_game("owner")
+    _ = send("owner", "r1c3 4")
+    looks = [send("owner", "moves"), send("owner", resume)]
+    replies = save_and_look_at_once(resume, () => set_disk_fault(:full))
+
+    expect replies[..3].all(reply => reply.starts_with("I couldn't save that, so nothing has"))
+    expect replies[3..] == looks
+  })
+}
+
 // ## Limits for each address
 
 // A scene's callers are all local, and those are never slowed. This makes them one public address,
