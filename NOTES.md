@@ -15,6 +15,7 @@
 9. No reply to a copy gives away whether a digit is right.
 10. A list that `fits` gives me has exactly the square's possible digits: those that aren't in its row, column or box, in print or in pen, and that no hint told in full has ruled out of it.
 11. `fits` changes nothing, and never gives away whether something that I've written is right.
+12. The coach never tells me that my game is unchanged when it may have changed.
 
 ## Other rules
 - A wrong move is accepted like a right one. The coach remarks only on a digit that visibly repeats, and on a full grid.
@@ -46,3 +47,7 @@
 - A square with just one possible digit gets no list, whether that digit is right or wrong, and even if a hint has already told it.
 - A square where nothing fits gets the same words, since telling the two apart would announce a mistake.
 - Like `show`, `fits` leaves a hint or a rescue where it was. It's refused before `start` and during a copy.
+
+### A save in doubt
+- It holds up every game, and the start of a new one. Typing in printed rows, `new`, `quit` and the reply to a wrong code still work.
+- A line that the coach can't check yet does nothing, and leaves a hint, a rescue or a copy where it was. So a `resume` or a `start` has to be typed again.

@@ -3,6 +3,7 @@
 // A coach for a paper sudoku, which talks in lines of text over TCP. README.md shows the dialogue.
 import cli
 import net
+import semaphore
 import system
 import tasks
 import server/listener
@@ -11,6 +12,7 @@ import ./coach
 import ./game
 import ./grid
 import ./hints
+import ./saving
 import ./state { database }
 import ./talk
 import ./techniques
@@ -21,6 +23,9 @@ claim before game.Game.new(puzzle) { grid.has_only(puzzle.printed, puzzle.answer
 // Nothing works out a hint or tells its digit, but the dialogue that's proved to go by levels.
 claim never uses techniques.gentlest_step except [coach.name_area, coach.continue_hint]
 claim never uses hints.reasoning except [coach.run]
+
+// Nothing changes the store without finding out what its failure means.
+claim never uses saved_state.Database.change except [saving.change]
 
 data Options is cli.Cli {
   listen: net.Address,  // where solvers connect
@@ -43,7 +48,9 @@ fn main() {
   system.private_file_modes()  // so that this machine's other users can't read what it saves
   options = cli.read<Options>("coach")
   data: Path = options.data?.path() else "data"
-  with saved_state.Store = database.open_in(data) {
+  with saved_state.Store = database.open_in(data),
+      saving.Door = semaphore.Semaphore.new(1),
+      saving.Room = saving.Crowd {} {
     database.upkeep().run(() => serve(options.listen))
   }
 }

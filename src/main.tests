@@ -553,7 +553,7 @@ test "after a doubtful undo, the coach can't check the game until the disk is so
 const saves: List<List<Text>> = [
   ["r4c1 2"],
   ["pencil r4c1 23"],
-  ["r4c1 2", "undo"],
+  ["pencil r4c1 23", "undo"],
   ["r4c1 9", "rescue", "mend"],
   ["hint", "more", "more"],
   ["copy", samples.nearly_done.replace(".", "9"), "done"],

@@ -30,6 +30,10 @@ pub State is saved_state.Stored {
 
 pub fn State.game(self, code: Str) -> Game? { @games.get(code)?.game }
 
+pub fn State.known_game(self, code: Str) -> Game {
+  @game(code) else panic("a game is never removed")
+}
+
 pub fn State.add_game(edit self, code: Str, game: Game, now: Moment) {
   @games.insert(code, Saved { game, changed: now })
 }
