@@ -208,6 +208,50 @@ test "a hint begins again if another connection has made its move" {
   })
 }
 
+const changed = "The game has been changed from another connection, so I'll look again. "
+
+const caution: Text = "A digit that you've written is wrong, and \"rescue\" will find it. "
+  + "My hints treat any such square as empty. "
+
+const first_area = "Look at the top-middle box."
+
+test "a hint begins again, with the caution, if another connection writes a wrong digit" {
+  has_heard_technique = each(false, true)
+  with_server(() => {
+    _ = send("b", start_game("a"))
+    expect send("a", "hint").starts_with(first_area)
+    if has_heard_technique { _ = send("a", "more") }
+    _ = send("b", "r1c6 2")
+
+    expect unwrapped(send("a", "more")).starts_with("{changed}{caution}{first_area}")
+    expect send("a", "more").starts_with("Try cross-hatching.")
+    expect send("a", "more").ends_with("So r1c6 is 8.\r\nplay> ")
+  })
+}
+
+test "a hint begins again, with no caution, if another connection takes back the wrong digit" {
+  with_server(() => {
+    _ = send("b", start_game("a"))
+    _ = send("a", "r1c3 1")
+    expect unwrapped(send("a", "hint")).starts_with("{caution}{first_area}")
+    _ = send("b", "undo")
+    expect unwrapped(send("a", "more")).starts_with("{changed}{first_area}")
+  })
+}
+
+test "a hint carries on if another connection leaves its caution the same" {
+  with_server(() => {
+    _ = send("b", start_game("a"))
+    for line in ["r1c3 1", "hint"] { _ = send("a", line) }
+    _ = send("b", "r9c1 2")
+    expect unwrapped(send("a", "more"))
+      == "Try cross-hatching. Some digit is shut out of all but one square of the box. "
+        + "Type \"more\" for the answer and why, or \"back\" to carry on. hint> "
+    _ = send("b", "pencil r1c4 2")
+    expect send("a", "more").ends_with("So r1c6 is 8.\r\nplay> ")
+  })
+}
+
 test "a hint doesn't carry over into another game of the same puzzle" {
   with_server(() => {
     other = start_game("b")
