@@ -193,6 +193,50 @@ test "a hint warns of a wrong digit" {
   expect solver.say("hint").contains("is wrong") == (digit != 4)
 }
 
+// What another connection may do between two levels of a hint. In the easy puzzle, the first three
+// are wrong digits, and the first hint is about r1c6.
+const meddling: List<List<Text>> = [
+  ["r1c3 1"],
+  ["r1c6 2"],
+  ["copy", "532{samples.easy[3..]}", "done"],
+  ["r1c3 4"],
+  ["r1c6 8"],
+  ["pencil r1c4 2"],
+  ["erase r1c3"],
+  ["undo"],
+  ["rescue", "mend"],
+]
+
+type Meddle = Int where 0 <= it < meddling.size
+
+test "whatever others do during a hint, it has cautioned me exactly when a pen digit is wrong" (
+  rounds: List<List<Meddle>>,
+) {
+  var solver = Solver(), other = Mode.play, was_cautioned = false
+  solution = samples.grid_of(samples.easy_solution)
+  for round in rounds {
+    before = copy solver
+    for line in round.flat_map(at => meddling[at]) {
+      _ = respond(edit solver.game, edit other, line.words().list())
+    }
+
+    digits = solver.game.digits()
+    has_slip = grid.all_squares().any(at => digits[at] is not none and digits[at] != solution[at])
+    is_under_way = solver.mode.prompt() == "hint"
+    reply = solver.say(if is_under_way { "more" } else { "hint" })
+    if reply.contains("Look at") {
+      // It doesn't begin again for nothing.
+      if is_under_way and has_slip == was_cautioned {
+        expect solver.game.trusted_board() != before.game.trusted_board()
+      }
+
+      was_cautioned = reply.contains("A digit that you've written is wrong")
+    }
+
+    expect was_cautioned == has_slip
+  }
+}
+
 // Takes the rest of a hint, and writes the digit if it ends by giving one. Returns the reasoning.
 fn Solver.follow_hint(edit self) -> Text {
   expect not has_digit(@say("more"))
