@@ -16,6 +16,7 @@
 10. A list that `fits` gives me has exactly the square's possible digits: those that aren't in its row, column or box, in print or in pen, and that no hint told in full has ruled out of it.
 11. `fits` changes nothing, and never gives away whether something that I've written is right.
 12. The coach never tells me that my game is unchanged when it may have changed.
+13. Whenever I'm told part of a hint while a pen digit is wrong, that hint has cautioned me.
 
 ## Other rules
 - A wrong move is accepted like a right one. The coach remarks only on a digit that visibly repeats, and on a full grid.
@@ -29,7 +30,7 @@
 - A rescue names squares and moves, and never a digit.
 - A mistake that has been put right or erased doesn't count. A square that went from one mistake to another counts from the first.
 - `mend` makes one move for each square that it empties, and `undo` takes them back one at a time.
-- Several connections may share a game. If one changes what another's hint or rescue would say, that hint or rescue begins again.
+- Several connections may share a game. If one changes what another's hint or rescue would say, that hint or rescue begins again. That includes a hint's caution, whether it would come or go.
 - Capitals don't matter, and a line that isn't understood changes nothing and leaves the connection open.
 - Rows that were typed before `start`, or before a copy's `done`, aren't saved.
 - A game takes 2,000 moves, though `mend` always works. A copy that would pass that is refused whole, and stays at its check. An address may start 200 games a day, and a public one is slowed after 30 wrong codes: until it earns another try, even a right code is refused. A line over 1,024 bytes, one that's left half sent for ten minutes, or six hours of silence ends the connection.

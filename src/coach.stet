@@ -14,12 +14,16 @@ import ./techniques { Step }
 // How much of a hint has been told. Telling the last level ends the hint.
 pub type Level = area | technique
 
-pub type Mode = play | hint(Step, Level) | rescue(Rescue) | copying(Draft)
+pub type Mode =
+  | play
+  | hint(step: Step, level: Level, is_cautioned: Bool)
+  | rescue(Rescue)
+  | copying(Draft)
 
 pub fn Mode.prompt(self) -> Text {
   match self {
     :play => "play"
-    :hint(_, _) => "hint"
+    :hint(_, _, _) => "hint"
     :rescue(_) => "rescue"
     :copying(draft) => draft.prompt()
   }
@@ -46,10 +50,23 @@ const start_again = "To begin again, type \"new\"."
 fn run(edit game: Game, edit mode: Mode, command: Command) -> Text {
   // **A little at a time.** The reasoning is only told to a solver who has heard the technique and
   // asks for more, and the technique only to one who has heard the area.
-  claim if hints.reasoning called { command is :more and old mode is :hint(_, :technique) }
-  claim if hints.technique called { command is :more and old mode is :hint(_, :area) }
-  claim if mode is :hint(step, :technique) {
-    mode == old mode or (command is :more and old mode == :hint(step, :area))
+  claim if hints.reasoning called { command is :more and old mode is :hint(_, :technique, _) }
+  claim if hints.technique called { command is :more and old mode is :hint(_, :area, _) }
+  claim if mode is :hint(step, :technique, is_cautioned) {
+    mode == old mode or (command is :more and old mode == :hint(step, :area, is_cautioned))
+  }
+
+  // **Always cautioned.** A hint only goes on if it gave the caution and a digit in pen is wrong
+  // now, or if neither is so. Only `begin_hint` says whether it gave it.
+  claim if hints.technique called or hints.reasoning called {
+    old mode is :hint(_, _, is_cautioned) and is_cautioned == has_slipped(old game)
+  }
+
+  claim if mode is :hint(_, :area, is_cautioned) and mode != old mode {
+    succeeds
+      and is_cautioned == has_slipped(old game)
+      and last begin_hint returned told
+      and result.ends_with(told)
   }
 
   // All three levels are about one step, which is the gentlest in the game as it is now.
@@ -59,7 +76,7 @@ fn run(edit game: Game, edit mode: Mode, command: Command) -> Text {
   claim if command is :hint
       and game.trusted_board().digits.has(none)
       and gentlest(game) is some(step) {
-    mode == :hint(step, :area)
+    mode == :hint(step, :area, has_slipped(game))
   }
 
   // Nothing is added to a hint's words here, where the proofs in secrecy.stet wouldn't see it.
@@ -151,8 +168,9 @@ fn run(edit game: Game, edit mode: Mode, command: Command) -> Text {
 
   // What's ruled out changes only when a hint is told in full, and grows by just its conclusion.
   claim if command is :more
-      and old mode is :hint(step, :technique)
+      and old mode is :hint(step, :technique, is_cautioned)
       and gentlest(old game) == step
+      and has_slipped(old game) == is_cautioned
       and step.deduction.conclusion is :rule_out(placements) {
     game.ruled_out == (old game).ruled_out + placements
   } else {
@@ -334,16 +352,17 @@ fn record_copy(edit game: Game, edit mode: Mode, changes: [Change]) -> Text {
 
 spec fn gentlest(game: Game) -> Step? { techniques.gentlest_step(game.trusted_board()) }
 
+// The caution is the same wherever the wrong digit is, and pencil marks never bring it on.
+spec fn has_slipped(game: Game) -> Bool {
+  any square in 0..81 { game.writing(square) is :pen(_) and game.is_wrong(square) }
+}
+
 const caution: Text = "A digit that you've written is wrong, and \"rescue\" will find it. "
   + "My hints treat any such square as empty.\n"
 
 fn begin_hint(game: Game, edit mode: Mode) -> Text {
-  // The caution is the same wherever the wrong digit is, and pencil marks never bring it on.
-  spec has_slipped = any square in 0..81 {
-    game.writing(square) is :pen(_) and game.is_wrong(square)
-  }
-
-  claim last name_area returned area and result == if has_slipped { caution + area } else { area }
+  claim last name_area returned area
+    and result == if has_slipped(game) { caution + area } else { area }
 
   area = name_area(game, edit mode)
   if game.has_wrong_digit() { caution + area } else { area }
@@ -358,7 +377,7 @@ fn name_area(game: Game, edit mode: Mode) -> Text {
 
   step = techniques.gentlest_step(board)
     else return "None of the techniques that I know applies here, and I won't guess."
-  mode = :hint(step, :area)
+  mode = :hint(step, :area, game.has_wrong_digit())
   "{hints.area(step.deduction.area)}\n{offer("the technique")}"
 }
 
@@ -373,15 +392,16 @@ fn continue_hint(edit game: Game, edit mode: Mode) -> Text {
     seen == (old game).trusted_board() and techniques.gentlest_step(seen) == told
   }
 
-  :hint(step, level) = copy mode else return "There's no hint under way. Type \"hint\" for one."
+  :hint(step, level, is_cautioned) =
+    copy mode else return "There's no hint under way. Type \"hint\" for one."
   board = game.trusted_board()
-  if techniques.gentlest_step(board) != step {
+  if techniques.gentlest_step(board) != step or game.has_wrong_digit() != is_cautioned {
     return "{changed_elsewhere}\n{begin_hint(game, edit mode)}"
   }
 
   match level {
     :area => {
-      mode = :hint(step, :technique)
+      mode = :hint(step, :technique, is_cautioned)
       "{hints.technique(step.technique)}\n{offer("the answer and why")}"
     }
     :technique => {

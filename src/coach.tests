@@ -255,7 +255,7 @@ test "what a hint rules out is remembered only once it has been explained" {
   var solver = Solver(samples.moderate)
   loop {
     _ = solver.say("hint")
-    if solver.mode is :hint(step, _) and step.technique is :pointing { break }
+    if solver.mode is :hint(step, _, _) and step.technique is :pointing { break }
     _ = solver.follow_hint()
   }
 
@@ -301,7 +301,7 @@ test "hints alone solve hard puzzles, and no easier technique ever applies" {
   var solver = Solver(each(samples.hard))
   while not solver.game.is_solved() {
     expect not has_digit(solver.say("hint"))
-    :hint(step, _) = copy solver.mode else panic("the coach is stuck")
+    :hint(step, _, _) = copy solver.mode else panic("the coach is stuck")
     expect textbook.sheet_of(solver.game.trusted_board()).easiest() == step.technique
     _ = solver.follow_hint()
   }
@@ -315,7 +315,7 @@ test "a skeptic agrees with every hint, from the printed digits to the full grid
     var solver = Solver(printed), paper = Paper { digits: samples.grid_of(printed) }
     while paper.digits.has(none) {
       area = solver.say("hint")
-      :hint(step, _) = copy solver.mode else panic("the coach is stuck")
+      :hint(step, _, _) = copy solver.mode else panic("the coach is stuck")
       heard.add(step.technique)
       if paper.hear(step.technique, [area, solver.say("more"), solver.say("more")]) is some(given) {
         paper.digits[given.square] = given.digit
@@ -374,7 +374,7 @@ fn first_reasoning(technique: techniques.Technique) -> Text {
   var solver = Solver(samples.hard[0])
   loop {
     _ = solver.say("hint")
-    :hint(step, _) = copy solver.mode else panic("the technique never came up")
+    :hint(step, _, _) = copy solver.mode else panic("the technique never came up")
     reasoning = solver.follow_hint()
     if step.technique == technique { return reasoning }
   }
@@ -673,7 +673,7 @@ test "all through a hard puzzle, a skeptic agrees with a careless solver's lists
     scribbled.check_fits(textbook.rows[rng.below(9)], line => careless.say(line))
 
     area = solver.say("hint")
-    :hint(step, _) = copy solver.mode else panic("the coach is stuck")
+    :hint(step, _, _) = copy solver.mode else panic("the coach is stuck")
     technique = solver.say("more")
     paper.check_fits([], line => solver.say(line))
     if paper.hear(step.technique, [area, technique, solver.say("more")]) is some(given) {
