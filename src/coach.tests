@@ -268,6 +268,22 @@ test "what a hint rules out is remembered only once it has been explained" {
   expect solver.mode != first and solver.say("show").contains("Ruled out by hints: r")
 }
 
+test "a solver who finds a ruling-out step alone is told the way on" {
+  var solver = Solver(samples.nearly_done)
+  for lines in [List<Str>(), ["pencil r4c4 359", "cross r4c4 9"]] {
+    for line in lines { expect solver.say(line).starts_with("Move") }
+    expect solver.say("hint").starts_with("Look at the bottom-middle box.")
+    expect solver.say("more").lines() == [
+      "Try pointing. Some digit's places in the box all lie in one line.",
+      "This step only rules digits out. If you find it yourself, still type \"more\", so that my next hint can build on it.",
+      "Type \"more\" for the answer and why, or \"back\" to carry on.",
+    ]
+  }
+
+  expect solver.say("more").ends_with("So you can rule out 9 in r4c4.")
+  expect solver.say("hint") == "None of the techniques that I know applies here, and I won't guess."
+}
+
 test "what a hint ruled out outlasts the moves that led to it" {
   var solver = Solver(samples.moderate)
   while solver.game.ruled_out.is_empty() {
