@@ -28,7 +28,10 @@ pub fn Paper.hear(edit self, technique: Technique, levels: [Text]) -> Placement?
   expect reading.questions.all(question => question.is_answered)
   expect reading.is_example_of(technique, wording.house(name), self)
 
+  // A solver who stops at the second level has to know if later hints depend on hearing the last.
   ending = lines[lines.size - 1]
+  expect levels[1].contains("still type \"more\"") == ending.starts_with("So you can rule out")
+
   if blanks(ending, "So _ is _.") is [square, digit] {
     given = wording.placement(square, digit)
     expect reading.questions.map(question => question.left) == [[given]]
