@@ -26,7 +26,16 @@ fn house_name(house: House) -> Text {
 
 // ## The second level
 
-pub fn technique(kind: Technique) -> Str {
+pub fn technique(kind: Technique) -> Text {
+  gives_digit = kind is :last_square | :cross_hatching | :only_place_in_line | :only_digit
+  if gives_digit { what_to_look_for(kind) } else { "{what_to_look_for(kind)}\n{way_on}" }
+}
+
+// Hints ignore pencil marks, so crossing out the right one wouldn't get a solver past this hint.
+const way_on: Text = "This step only rules digits out. If you find it yourself, "
+  + "still type \"more\", so that my next hint can build on it."
+
+fn what_to_look_for(kind: Technique) -> Str {
   match kind {
     :last_square => "Look for a last square. Only one is left to fill, so what's missing?"
     :cross_hatching =>
