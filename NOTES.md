@@ -1,7 +1,7 @@
 # Notes
 
 ## Open questions
-- **Should `fits` name a square's only possible digit?** Its ticket asks for every square's list, but a list of one digit is the answer, which rule 5 and SPEC.md keep for the last level of a hint. The ticket doesn't lift that rule, so for now such a square gets no list. To allow it, rule 5 and SPEC.md would need an exception.
+None.
 
 ## What must always hold
 1. I only ever play a puzzle that has exactly one solution.
@@ -21,19 +21,19 @@
 ## Other rules
 - A wrong move is accepted like a right one. The coach remarks only on a digit that visibly repeats, and on a full grid.
 - A solver may test a guess by asking for a hint or a rescue.
-- A square's pencil marks are its whole list of possible digits, so marks that leave out its true digit are a mistake.
-- Pen replaces a square's pencil marks. Pencil doesn't replace pen. The coach never tidies marks in other squares, and never writes a hint's digit for you.
+- A square's pencil marks are its whole list of possible digits, so marks that leave out its true digit are a mistake. A rescue judges them alike wherever I got them, even from `fits`.
+- Pen replaces a square's pencil marks, and so does a second `pencil`. Pencil doesn't replace pen. The coach never tidies marks in other squares, and never writes a hint's digit for you.
 - Hints build on every right digit in pen, even a lucky or a copied one, and never on pencil marks, even right ones. They treat a square with a wrong digit as empty, and say that there is one, but not where.
-- A hint may only rule digits out. Once it has been told in full, later hints build on it and `show` lists it, even if moves are then undone.
+- A hint may only rule digits out. Once it has been told in full, later hints build on it and `show` lists it, even if moves are then undone. It counts as told once the coach answers the last `more`, even if I never read that.
 - Only `more` goes deeper into a hint. Asking for help again goes back to the area. A move, `copy` or a `resume` ends a hint or a rescue.
 - Crossing out a square's last pencil mark doesn't erase it. That leaves the square no digit, which is a mistake.
 - A rescue names squares and moves, and never a digit.
 - A mistake that has been put right or erased doesn't count. A square that went from one mistake to another counts from the first.
 - `mend` makes one move for each square that it empties, and `undo` takes them back one at a time.
-- Several connections may share a game. If one changes what another's hint or rescue would say, that hint or rescue begins again. That includes a hint's caution, whether it would come or go.
-- Capitals don't matter, and a line that isn't understood changes nothing and leaves the connection open.
+- Several connections may share a game. `undo` takes back its last move or copy, whoever made it. If one connection changes what another's hint or rescue would say, that hint or rescue begins again. That includes a hint's caution, whether it would come or go.
+- Lines are plain text, without telnet's own bytes. Capitals don't matter, and a line that isn't understood changes nothing and leaves the connection open.
 - Rows that were typed before `start`, or before a copy's `done`, aren't saved.
-- A game takes 2,000 moves, though `mend` always works. A copy that would pass that is refused whole, and stays at its check. An address may start 200 games a day, and a public one is slowed after 30 wrong codes: until it earns another try, even a right code is refused. A line over 1,024 bytes, one that's left half sent for ten minutes, or six hours of silence ends the connection.
+- A game takes 2,000 moves, though `mend` always works. A copy that would pass that is refused whole, and stays at its check. An address may start 200 games a day, and a public one is slowed after 30 wrong codes: until it earns another try, even a right code is refused. Local addresses aren't slowed. A line over 1,024 bytes, one that's left half sent for ten minutes, or six hours of silence ends the connection.
 
 ### Copying
 - `same` stands only for the next row, so `row 3 same` is refused. A line that omits or alters a printed digit is refused, naming the first such square.
@@ -45,7 +45,7 @@
 - A copy is later than every move before it, so a square that it takes from one mistake to another counts from the earlier move.
 
 ### What fits
-- A square with just one possible digit gets no list, whether that digit is right or wrong, and even if a hint has already told it.
+- `fits` never names a square's only possible digit. Such a square gets no list, whether that digit is right or wrong, and even if a hint has already told it.
 - A square where nothing fits gets the same words, since telling the two apart would announce a mistake.
 - Like `show`, `fits` leaves a hint or a rescue where it was. It's refused before `start` and during a copy.
 

@@ -1,4 +1,5 @@
 # Reviews
+The bugs below have been fixed, and the owner has settled every question. README.md and NOTES.md have the rules.
 
 ## 2027-01-08, at 3d60067
 One small bug, and none that gives a false hint, list or rescue. "The sample" is README.md's puzzle.

@@ -3,7 +3,7 @@ import net
 import system
 import tasks
 import server/scenarios {
-  checkpoint, day, kill, move_clock, power_loss, send_sigterm, set_disk_fault, start, wait,
+  checkpoint, close, day, kill, move_clock, power_loss, send_sigterm, set_disk_fault, start, wait,
   write_bytes, write_bytes_until,
 }
 import ./samples
@@ -157,6 +157,18 @@ test "what a hint ruled out outlasts an undo and a power failure" {
     power_loss()
     start([])
     expect send("after", resume).ends_with("row 1> Welcome back.\r\n{shown}")
+  })
+}
+
+test "a hint counts as told once the last more is answered, even if that's never read" {
+  with_server(() => {
+    resume = start_game("a", samples.nearly_done)
+    for line in ["hint", "more"] { _ = send("a", line) }
+    _ = write_bytes("a", "more\n", 0s)
+    wait(1s)
+    close("a")
+    _ = send("b", resume)
+    expect send("b", "fits r4c4") == "r4c4 can take 3 or 5.\r\nplay> "
   })
 }
 
@@ -384,6 +396,16 @@ test "a copy is still a copy after a restart" {
 
     expect send("b", "undo") == "Took back moves 1 to 5: copied from your paper.\r\nplay> "
     expect send("b", "show") == fresh
+  })
+}
+
+test "undo takes back the game's last copy, whoever made it" {
+  with_server(() => {
+    _ = send("b", start_game("a"))
+    _ = send("a", "r9c1 3")
+    _ = reach_check("b", ["53467...."])
+    _ = send("b", "done")
+    expect send("a", "undo") == "Took back moves 2 to 3: copied from your paper.\r\nplay> "
   })
 }
 
