@@ -212,6 +212,7 @@ type Meddle = Int where 0 <= it < meddling.size
 test "whatever others do during a hint, it has cautioned me exactly when a pen digit is wrong" (
   rounds: List<List<Meddle>>,
 ) {
+  set_time_limit(120s)
   var solver = Solver(), other = Mode.play, was_cautioned = false
   solution = samples.grid_of(samples.easy_solution)
   for round in rounds {

@@ -539,15 +539,17 @@ test "fits leaves a hint where it was, and heeds it once it's told in full, even
 
 // ## Saves in doubt
 
-// A scene's disk can fail its syncs. This has it fail truncations too, so that a save whose sync
-// has failed can't be taken back.
-shared port DiskHealth = Health { is_failing, set_failing }
+// Two faults that a scene's own disk doesn't have. With `no_truncating`, a save whose sync has
+// failed can't be taken back. With `no_writing`, the disk seems to have room, but has none.
+type Wear = sound | no_truncating | no_writing
 
-type Health { failing: Bool = false }
+shared port DiskHealth = Health { wear, set_wear }
 
-fn Health.is_failing(self) -> Bool { @failing }
+type Health { now: Wear = :sound }
 
-fn Health.set_failing(edit self, failing: Bool) { @failing = failing }
+fn Health.wear(self) -> Wear { @now }
+
+fn Health.set_wear(edit self, wear: Wear) { @now = wear }
 
 with DiskHealth = Health {}
 
@@ -555,11 +557,17 @@ type WornDisk {}
 
 WornDisk is Disk {
   fn truncate_and_reopen(self, file: system.OpenFile, size: Int) -> Disk.truncate_and_reopen {
-    if DiskHealth.is_failing() { :failed(:other) } else { Disk.truncate_and_reopen(file, size) }
+    if DiskHealth.wear() is :no_truncating { return :failed(:other) }
+    Disk.truncate_and_reopen(file, size)
+  }
+
+  fn write_at(self, file: system.OpenFile, at: Int, bytes: [u8]) -> Disk.write_at {
+    if DiskHealth.wear() is :no_writing { return :failed(:full) }
+    Disk.write_at(file, at, bytes)
   }
 
   forward open, open_like, open_to_change, open_above, save_target, draft, draft_in_turn
-  forward draft_like, create_to_replace, publish, copy_range, read_at, read_at_yielding, write_at
+  forward draft_like, create_to_replace, publish, copy_range, read_at, read_at_yielding
   forward sync, sync_yielding, resize, reserve, size, stat_file, lock, is_locked, sync_parent
   forward unlink, keep_open, free_space, close, real_path
 }
@@ -575,7 +583,7 @@ fn with_worn_disk(scenario: fn()) {
 }
 
 fn set_disk_failing(is_failing: Bool) {
-  DiskHealth.set_failing(is_failing)
+  DiskHealth.set_wear(if is_failing { :no_truncating } else { :sound })
   set_disk_fault(if is_failing { :error } else { :ok })
 }
 
@@ -691,6 +699,23 @@ test "of lines that are sent at once to a full disk, each save is refused and ea
 
     expect replies[..3].all(reply => reply.starts_with("I couldn't save that, so nothing has"))
     expect replies[3..] == looks
+  })
+}
+
+test "on a full disk, a stream of refused saves isn't taken for a save in doubt" {
+  with_worn_disk(() => {
+    resume = start_game("owner")
+    for i in 0..4 { _ = send("guest-{i}", resume) }
+
+    DiskHealth.set_wear(:no_writing)
+    replies = simulate(only: [], () => tasks.map_index(4, i => {
+      lines = (if i < 3 { "r1c3 4\n" } else { "moves\n" }).repeat(5)
+      heard = write_bytes_until("guest-{i}", lines, 1m, reply => reply.body.count("play> ") == 5)
+      heard.bytes().utf8_lossy()
+    }))
+
+    expect replies[..3].all(reply => reply.count("so nothing has changed") == 5)
+    expect replies[3] == "You haven't made a move yet.\r\nplay> ".repeat(5)
   })
 }
 
