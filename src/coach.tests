@@ -137,6 +137,17 @@ test "pen replaces pencil, and pencil doesn't replace pen" {
   expect solver.game.writing(2) == :pen(4)
 }
 
+test "marks that are refused make no move, and erasing an empty square makes one" {
+  var solver = Solver()
+  expect solver.say("pencil r1c3 1,2,4") == "Move 1: 1, 2 or 4 pencilled in r1c3."
+  expect solver.say("cross r1c3 19") == "The pencil marks in r1c3 are 1, 2 and 4."
+  expect solver.say("pencil r1c3 9") == "Move 2: 9 pencilled in r1c3."
+  _ = solver.say("r1c3 4")
+  expect solver.say("pencil r1c3 12") == "r1c3 has a digit in pen. Erase that first."
+  expect solver.say("cross r1c3 4") == "r1c3 has no pencil marks."
+  expect solver.say("erase r1c4") == "Move 4: r1c4 emptied."
+}
+
 // ## Hints
 
 fn Solver.whole_hint(edit self) -> List<Text> { ["hint", "more", "more"].map(line => @say(line)) }
@@ -191,6 +202,29 @@ test "a hint warns of a wrong digit" {
   digit = each(1, 4)
   _ = solver.say("r1c3 {digit}")
   expect solver.say("hint").contains("is wrong") == (digit != 4)
+}
+
+const slip_warning: Text = "A digit that you've written is wrong, and \"rescue\" will find it. "
+  + "My hints treat any such square as empty.\n"
+
+test "the caution is given even when there's no hint" {
+  var solver = Solver(samples.fiendish)
+  _ = solver.say("r1c2 2")
+  expect solver.say("hint")
+    == "{slip_warning}None of the techniques that I know applies here, and I won't guess."
+  expect solver.mode.prompt() == "play"
+  expect solver.say("more").starts_with("There's no hint under way.")
+}
+
+test "in a full grid with one slip, a hint treats that square as the last" {
+  var solver = Solver()
+  for line in ["copy", "531" + samples.easy_solution[3..], "done"] { _ = solver.say(line) }
+  levels = solver.whole_hint()
+  expect levels[0].starts_with("{slip_warning}Look at the top-left box.")
+  expect levels[1].starts_with("Look for a last square.")
+  expect levels[2].ends_with("So r1c3 is 4.")
+  expect solver.say("r1c3 4") == "Move 52: 4 in r1c3. That completes the puzzle. Well done!"
+  expect solver.say("hint") == "The puzzle is complete, so there's nothing left to hint at."
 }
 
 // What another connection may do between two levels of a hint. In the easy puzzle, the first three
@@ -437,6 +471,22 @@ test "a rescue changes nothing until it's told to mend, and then empties only th
   expect solver.say("mend").contains("r1 | [5] [3]  .  |  6  [7]  .  |  *   .   .  |")
   expect solver.say("rescue").starts_with("There's no mistake")
   expect solver.finish().contains("Well done")
+}
+
+test "the wrong word for the moment leaves a rescue or a hint where it was" {
+  var solver = Solver()
+  expect solver.say("back") == "Over to you."
+  for line in ["r1c3 1", "rescue"] { _ = solver.say(line) }
+  expect solver.say("more") == "There's no hint under way. Type \"hint\" for one."
+  _ = solver.say("commands")
+  expect solver.mode.prompt() == "rescue"
+  expect solver.say("mend").ends_with("Everything that's left is right.")
+  expect solver.mode.prompt() == "play"
+
+  _ = solver.say("hint")
+  expect solver.say("mend") == "There's no rescue under way. Type \"rescue\" for one."
+  _ = solver.say("moves")
+  expect solver.say("more").starts_with("Try cross-hatching.")
 }
 
 // ## Copies

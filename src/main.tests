@@ -4,7 +4,7 @@ import system
 import tasks
 import server/scenarios {
   checkpoint, close, day, kill, move_clock, power_loss, send_sigterm, set_disk_fault, start, wait,
-  write_bytes, write_bytes_until,
+  write_bytes, write_bytes_until, write_file,
 }
 import ./samples
 import ./wording
@@ -39,6 +39,23 @@ test "the coach greets, prompts and says goodbye" {
   })
 }
 
+test "a half-typed puzzle can be seen, but not started or skipped ahead in" {
+  with_server(() => {
+    for row in ["53..7....", "6..195..."] { _ = send("a", row) }
+    shown = send("a", "show")
+    rows = shown.lines().filter(line => line.ends_with("|")).map(line => copy line[3..])
+    expect rows
+      == [
+        "| [5] [3]  .  |  .  [7]  .  |  .   .   .  |",
+        "| [6]  .   .  | [1] [9] [5] |  .   .   .  |",
+      ] + List.filled<Text>(7, "|  .   .   .  |  .   .   .  |  .   .   .  |")
+    expect shown.ends_with("row 3> ")
+    expect send("a", "start") == "First I need nine rows that have exactly one solution.\r\nrow 3> "
+    expect send("a", "row 4 8...6...3") == "Row 3 comes first.\r\nrow 3> "
+    expect send("a", "") == "row 3> "
+  })
+}
+
 test "a puzzle is found by its code after a power failure" {
   with_server(() => {
     resume = start_game("before")
@@ -64,6 +81,54 @@ test "a shutdown doesn't wait for an idle solver" {
     expect since.exit_codes() == [0]
     elapsed_ms = checkpoint().at - since.at
     expect elapsed_ms < 1000
+  })
+}
+
+// Checks a game that has had a ruling-out hint, a move, a copy and pencil marks.
+fn expect_morning_kept(connection: Str, resume: Str) {
+  shown = send(connection, resume.upper_ascii().replace("-", " "))
+  expect shown.contains("r4 |  3  [6] [8] |  .  [1]  .  |  .  [7] [4] |")
+  expect shown.ends_with("* Pencil marks: r9c1(5,9)\r\nRuled out by hints: r4c4(9)\r\nplay> ")
+  expect send(connection, "moves").lines() == [
+    "Move 1: 1 in r3c8",
+    "Move 2: 3 in r4c1 (copied)",
+    "Move 3: 5 or 9 pencilled in r9c1",
+    "play> ",
+  ]
+}
+
+test "the coach says that it's closing, and has the whole game when it's back" {
+  with_server(() => {
+    resume = start_game("before", samples.nearly_done)
+    for line in ["hint", "more", "more", "r3c8 1"] { _ = send("before", line) }
+    _ = reach_check("before", ["same", "same", "same", "368.1..74"])
+    for line in ["done", "pencil r9c1 59"] { _ = send("before", line) }
+
+    send_sigterm()
+    expect send("before", "")
+      == "\r\nThe coach is closing for now. A game that you've started is saved.\r\n"
+    start([])
+    expect_morning_kept("after", resume)
+  })
+}
+
+// The data folder that a build with the layout saved/0003 wrote in the test above, less the zeros
+// that it had reserved.
+const old_data = embed "old_data/"
+
+test "a game that an older build saved still opens, and can be played on" {
+  with_server(() => {
+    send_sigterm()
+    for (name, contents) in old_data { write_file("data/{name}", contents) }
+    start([])
+
+    resume = "resume yqgq-bbhd-zxxn"
+    expect_morning_kept("a", resume)
+    expect send("a", "r3c9 5").starts_with("Move 4")
+    start([])
+    _ = send("b", resume)
+    expect send("b", "undo").starts_with("Took back move 4: 5 in r3c9.")
+    expect_morning_kept("b", resume)
   })
 }
 
@@ -195,6 +260,18 @@ test "with a full disk, a move is refused and the grid can still be seen" {
   })
 }
 
+test "with a full disk, a puzzle stays at its check until there's room to start" {
+  with_server(() => {
+    _ = start_game("a")
+    _ = send("b", samples.easy)
+    set_disk_fault(:full)
+    expect unwrapped(send("b", "start"))
+      == "I couldn't save that, so nothing has changed. Please try again in a little while. check> "
+    set_disk_fault(:ok)
+    expect send("b", "start").starts_with("To come back")
+  })
+}
+
 test "a game's code never reaches the log, even when the disk fails" {
   with_server(() => {
     since = checkpoint()
@@ -281,6 +358,17 @@ test "a rescue doesn't mend a mistake that it hasn't shown" {
     _ = send("b", "r1c4 2")
     expect send("a", "mend").contains("Strike out what's in pen in r1c3 and r1c4.")
     expect send("a", "mend").ends_with("Everything that's left is right.\r\nplay> ")
+  })
+}
+
+test "a rescue has nothing to mend once another connection has put the mistake right" {
+  with_server(() => {
+    _ = send("b", start_game("a"))
+    for line in ["r1c3 1", "rescue"] { _ = send("a", line) }
+    _ = send("b", "r1c3 4")
+    expect unwrapped(send("a", "mend"))
+      == "{changed}There's no mistake in anything that you have written. play> "
+    expect send("a", "moves") == "Move 1: 1 in r1c3\r\nMove 2: 4 in r1c3\r\nplay> "
   })
 }
 
@@ -620,6 +708,21 @@ test "after a doubtful undo, the coach can't check the game until the disk is so
     second = if is_restarted { "" } else { "Move 2: 6 in r1c4\r\n" }
     expect send("c", "moves") == "Move 1: 4 in r1c3\r\n{second}play> "
     expect send("c", "r9c1 3").starts_with("Move")
+  })
+}
+
+test "while a save is in doubt, a solver can still type in a new puzzle, or leave" {
+  with_worn_disk(() => {
+    resume = start_game("a")
+    _ = send("a", "r1c3 4")
+    set_disk_failing(true)
+    expect send("a", "undo") == "{cant_tell}play> "
+    for line in ["back", "commands"] { expect send("a", line) == "{cant_check}play> " }
+
+    expect send("a", "new")
+      .starts_with("To come back to this game later, type: {resume}\r\nType the printed digits")
+    expect send("a", "53..7....") == "row 2> "
+    expect send("a", "quit") == "Goodbye.\r\n"
   })
 }
 
