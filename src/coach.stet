@@ -30,7 +30,7 @@ pub fn Mode.prompt(self) -> Text {
 }
 
 pub fn respond(edit game: Game, edit mode: Mode, words: [Str]) -> Text {
-  if mode is :copying(draft) { return continue_copy(edit game, edit mode, draft, words) }
+  if mode is :copying(_) { return continue_copy(edit game, edit mode, words) }
   if words is ["row", ..] {
     return "The printed digits can't change during play. {start_again}"
   }
@@ -159,8 +159,7 @@ fn run(edit game: Game, edit mode: Mode, command: Command) -> Text {
     :cross(_, _) | :mend => game.moves[..made.size] == made
     :undo =>
       game.moves == made[..(old game).copy_of(made.size - 1)?.start else max(made.size - 1, 0)]
-    :fits(_) | :all_fits => game.moves == made
-    :copy_paper | :show | :moves | :hint | :more | :rescue | :back | :commands => game.moves == made
+    else => game.moves == made
   }
 
   // A move that stays is still part of the same copy, if any, and no command here makes a copy.
@@ -180,24 +179,14 @@ fn run(edit game: Game, edit mode: Mode, command: Command) -> Text {
   move_count = game.moves.size
   reply = match command {
     :pen(square, digit) => write_digit(edit game, square, digit)
-    :pencil(square, marks) => {
-      if game.writing(square) is :pen(_) {
-        return "{grid.name(square)} has a digit in pen. Erase that first."
-      }
-
-      play(edit game, Move { square, writing: :pencil(marks) })
-    }
+    :pencil(square, marks) => pencil_in(edit game, square, marks)
     :cross(square, marks) => cross_out(edit game, square, marks)
     :erase(square) => play(edit game, Move { square, writing: :blank })
     :copy_paper => {
       mode = :copying(Draft())
       copying.instructions
     }
-    :undo => match game.undo() {
-      some(:typed(move)) => "Took back move {game.moves.size + 1}: {display.move(move)}."
-      some(:copied(span)) => "Took back {display.numbered("move", span)}: copied from your paper."
-      none => "There's no move to take back."
-    }
+    :undo => take_back(edit game)
     :show => display.game_grid(game)
     :fits(square) => fits.survey(game)[square].describe(square)
     :all_fits => fits.describe_all(fits.survey(game))
@@ -213,6 +202,7 @@ fn run(edit game: Game, edit mode: Mode, command: Command) -> Text {
     :commands => commands.summary
   }
 
+  // A hint or a rescue ends when a move is made or taken back, and that includes `mend`'s moves.
   if game.moves.size != move_count { mode = :play }
   reply
 }
@@ -249,6 +239,14 @@ fn remark_if_full(game: Game, reply: Str) -> Text {
   }
 }
 
+fn pencil_in(edit game: Game, square: Square, marks: [Digit]) -> Text {
+  if game.writing(square) is :pen(_) {
+    return "{grid.name(square)} has a digit in pen. Erase that first."
+  }
+
+  play(edit game, Move { square, writing: :pencil(marks) })
+}
+
 fn cross_out(edit game: Game, square: Square, crossed: [Digit]) -> Text {
   :pencil(marks) = game.writing(square) else return "{grid.name(square)} has no pencil marks."
   if marks.is_empty() {
@@ -263,15 +261,31 @@ fn cross_out(edit game: Game, square: Square, crossed: [Digit]) -> Text {
   play(edit game, Move { square, writing: :pencil(left) })
 }
 
+fn take_back(edit game: Game) -> Text {
+  match game.undo() {
+    some(:typed(move)) => "Took back move {game.moves.size + 1}: {display.move(move)}."
+    some(:copied(span)) => "Took back {display.numbered("move", span)}: copied from your paper."
+    none => "There's no move to take back."
+  }
+}
+
 // ## Copies
 
-fn continue_copy(edit game: Game, edit mode: Mode, take draft: Draft, words: [Str]) -> Text {
-  proved require mode == :copying(draft)
-  spec shown = (old draft).shown
+fn Mode.draft(self) -> Draft {
+  proved require self is :copying(_)
+
+  :copying(draft) = self else never
+  draft
+}
+
+fn continue_copy(edit game: Game, edit mode: Mode, words: [Str]) -> Text {
+  proved require mode is :copying(_)
+  spec typed = (old mode).draft()
+  spec shown = typed.shown
   spec made = (old game).moves
   spec is_recorded = words is ["done"]
-    and (old draft).is_complete()
-    and (old draft).changes(Page(old game)) == shown
+    and typed.is_complete()
+    and typed.changes(Page(old game)) == shown
     and (shown.is_empty() or made.size + shown.size <= max_moves)
 
   // **Whole or not at all.** Only `done` records anything, and then it's one copy, with a move for
@@ -290,7 +304,7 @@ fn continue_copy(edit game: Game, edit mode: Mode, take draft: Draft, words: [St
   // and still held what it did then.
   claim if is_recorded {
     every square in 0..81 {
-      game.writing(square) == (old draft).writing(Page(old game), square)
+      game.writing(square) == typed.writing(Page(old game), square)
     }
   }
 
@@ -315,6 +329,7 @@ fn continue_copy(edit game: Game, edit mode: Mode, take draft: Draft, words: [St
     return "I've dropped that copy. Over to you."
   }
 
+  var draft = mode.draft()
   page = Page(game)
   reply = if words is not ["done"] {
     draft.respond(page, words)
@@ -432,6 +447,5 @@ fn mend(edit game: Game, edit mode: Mode) -> Text {
   }
 
   game.erase_mistakes()
-  mode = :play
   "{display.game_grid(game)}\nEverything that's left is right."
 }
