@@ -1,5 +1,5 @@
 // The dialogue during play. Nothing here waits or saves, so its tests need no server.
-part secrecy
+part coach/moves, coach/copies, coach/hints, coach/rescues, secrecy
 
 import ./commands { Command }
 import ./copying { Change, Draft, Page }
@@ -205,247 +205,4 @@ fn run(edit game: Game, edit mode: Mode, command: Command) -> Text {
   // A hint or a rescue ends when a move is made or taken back, and that includes `mend`'s moves.
   if game.moves.size != move_count { mode = :play }
   reply
-}
-
-// ## Moves
-
-spec fn with_move(game: Game, square: Square, writing: Writing) -> [Move] {
-  is_allowed = game.puzzle.printed[square] is none and game.moves.size < max_moves
-  if is_allowed { game.moves + [Move { square, writing }] } else { game.moves }
-}
-
-fn play(edit game: Game, move: Move) -> Text {
-  game.play(move)
-  "Move {game.moves.size}: {display.move(move)}."
-}
-
-// This remarks only on what anyone could see on the paper.
-fn write_digit(edit game: Game, square: Square, digit: Digit) -> Text {
-  reply = play(edit game, Move { square, writing: :pen(digit) })
-  if grid.find_repeat(game.digits(), Placement { square, digit }) is some(other) {
-    "{reply} Careful: {grid.name(other)} has the same digit."
-  } else {
-    remark_if_full(game, reply)
-  }
-}
-
-fn remark_if_full(game: Game, reply: Str) -> Text {
-  if game.is_solved() {
-    "{reply} That completes the puzzle. Well done!"
-  } else if not game.digits().has(none) {
-    "{reply} The grid is full, but a digit is repeated somewhere."
-  } else {
-    reply
-  }
-}
-
-fn pencil_in(edit game: Game, square: Square, marks: [Digit]) -> Text {
-  if game.writing(square) is :pen(_) {
-    return "{grid.name(square)} has a digit in pen. Erase that first."
-  }
-
-  play(edit game, Move { square, writing: :pencil(marks) })
-}
-
-fn cross_out(edit game: Game, square: Square, crossed: [Digit]) -> Text {
-  :pencil(marks) = game.writing(square) else return "{grid.name(square)} has no pencil marks."
-  if marks.is_empty() {
-    return "Every pencil mark in {grid.name(square)} is already crossed out."
-  }
-
-  if not crossed.all(mark => marks.has(mark)) {
-    return "The pencil marks in {grid.name(square)} are {display.digit_list(marks, "and")}."
-  }
-
-  left = marks.filter(mark => not crossed.has(mark))
-  play(edit game, Move { square, writing: :pencil(left) })
-}
-
-fn take_back(edit game: Game) -> Text {
-  match game.undo() {
-    some(:typed(move)) => "Took back move {game.moves.size + 1}: {display.move(move)}."
-    some(:copied(span)) => "Took back {display.numbered("move", span)}: copied from your paper."
-    none => "There's no move to take back."
-  }
-}
-
-// ## Copies
-
-fn Mode.draft(self) -> Draft {
-  proved require self is :copying(_)
-
-  :copying(draft) = self else never
-  draft
-}
-
-fn continue_copy(edit game: Game, edit mode: Mode, words: [Str]) -> Text {
-  proved require mode is :copying(_)
-  spec typed = (old mode).draft()
-  spec shown = typed.shown
-  spec made = (old game).moves
-  spec is_recorded = words is ["done"]
-    and typed.is_complete()
-    and typed.changes(Page(old game)) == shown
-    and (shown.is_empty() or made.size + shown.size <= max_moves)
-
-  // **Whole or not at all.** Only `done` records anything, and then it's one copy, with a move for
-  // each change.
-  claim if is_recorded and not shown.is_empty() {
-    game.moves == made + shown.map(change => change.move())
-      and game.copies == (old game).copies + [Span { start: made.size, end: game.moves.size }]
-  } else {
-    game == old game
-  }
-
-  claim game.puzzle == (old game).puzzle and game.ruled_out == (old game).ruled_out
-  claim if is_recorded or words is ["back"] { mode is :play } else { mode is :copying(_) }
-
-  // **No surprises.** Each square ends up as the rows say. One that changes was in the last check,
-  // and still held what it did then.
-  claim if is_recorded {
-    every square in 0..81 {
-      game.writing(square) == typed.writing(Page(old game), square)
-    }
-  }
-
-  claim every square in 0..81 {
-    change = Change { square, was: (old game).writing(square), now: game.writing(square) }
-    change.now == change.was or shown.has(change)
-  }
-
-  // What counts as shown changes only when the reply has the check in it.
-  claim if mode is :copying(next) {
-    if Draft.check called {
-      next.shown == next.changes(Page(game))
-        and last Draft.check returned told
-        and result.ends_with(told)
-    } else {
-      next.shown == shown
-    }
-  }
-
-  if words is ["back"] {
-    mode = :play
-    return "I've dropped that copy. Over to you."
-  }
-
-  var draft = mode.draft()
-  page = Page(game)
-  reply = if words is not ["done"] {
-    draft.respond(page, words)
-  } else if not draft.is_complete() {
-    "First I need all nine rows. Type \"same\" to leave one alone."
-  } else if draft.changes(page) != draft.shown {
-    "{changed_elsewhere}\n{draft.check(page)}"
-  } else {
-    return record_copy(edit game, edit mode, draft.shown)
-  }
-
-  mode = :copying(draft)
-  reply
-}
-
-const no_room = "That would be more moves than I can keep, so I've recorded none of them."
-
-fn record_copy(edit game: Game, edit mode: Mode, changes: [Change]) -> Text {
-  start = game.moves.size
-  moves = changes.map(change => change.move())
-  game.play_copy(moves) catch refusal {
-    return match refusal {
-      :too_many_moves => "{no_room} Correct a row, or type \"back\"."
-      :printed(_) => panic("a copy's changes leave out the printed squares")
-    }
-  }
-
-  mode = :play
-  if moves.is_empty() { return "Nothing has changed." }
-  numbers = display.numbered("Move", Span { start, end: game.moves.size })
-  remark_if_full(game, "{numbers}: copied from your paper.")
-}
-
-// ## Hints
-
-spec fn gentlest(game: Game) -> Step? { techniques.gentlest_step(game.trusted_board()) }
-
-// The caution is the same wherever the wrong digit is, and pencil marks never bring it on.
-spec fn has_slipped(game: Game) -> Bool {
-  any square in 0..81 { game.writing(square) is :pen(_) and game.is_wrong(square) }
-}
-
-const caution: Text = "A digit that you've written is wrong, and \"rescue\" will find it. "
-  + "My hints treat any such square as empty.\n"
-
-fn begin_hint(game: Game, edit mode: Mode) -> Text {
-  claim last name_area returned area
-    and result == if has_slipped(game) { caution + area } else { area }
-
-  area = name_area(game, edit mode)
-  if game.has_wrong_digit() { caution + area } else { area }
-}
-
-fn name_area(game: Game, edit mode: Mode) -> Text {
-  mode = :play
-  board = game.trusted_board()
-  if not board.digits.has(none) {
-    return "The puzzle is complete, so there's nothing left to hint at."
-  }
-
-  step = techniques.gentlest_step(board)
-    else return "None of the techniques that I know applies here, and I won't guess."
-  mode = :hint(step, :area, game.has_wrong_digit())
-  "{hints.area(step.deduction.area)}\n{offer("the technique")}"
-}
-
-fn continue_hint(edit game: Game, edit mode: Mode) -> Text {
-  // **Never misled.** Whatever the solver has written, a hint's conclusion is true.
-  claim before hints.reasoning(_, told) {
-    told.deduction.conclusion.is_true_of((old game).puzzle.answers())
-  }
-
-  // It's the gentlest step in the game as it is now.
-  claim before hints.reasoning(seen, told) {
-    seen == (old game).trusted_board() and techniques.gentlest_step(seen) == told
-  }
-
-  :hint(step, level, is_cautioned) =
-    copy mode else return "There's no hint under way. Type \"hint\" for one."
-  board = game.trusted_board()
-  if techniques.gentlest_step(board) != step or game.has_wrong_digit() != is_cautioned {
-    return "{changed_elsewhere}\n{begin_hint(game, edit mode)}"
-  }
-
-  match level {
-    :area => {
-      mode = :hint(step, :technique, is_cautioned)
-      "{hints.technique(step.technique)}\n{offer("the answer and why")}"
-    }
-    :technique => {
-      mode = :play
-      if step.deduction.conclusion is :rule_out(placements) { game.remember_ruled_out(placements) }
-      hints.reasoning(board, step)
-    }
-  }
-}
-
-fn offer(next: Str) -> Text { "Type \"more\" for {next}, or \"back\" to carry on." }
-
-// ## Rescues
-
-const no_mistake = "There's no mistake in anything that you have written."
-
-fn begin_rescue(game: Game, edit mode: Mode) -> Text {
-  mode = :play
-  plan = rescue.plan(game) else return no_mistake
-  mode = :rescue(plan)
-  "{plan.describe()}\nType \"mend\" to empty the wrong squares, or \"back\" to leave them."
-}
-
-fn mend(edit game: Game, edit mode: Mode) -> Text {
-  :rescue(plan) = mode else return "There's no rescue under way. Type \"rescue\" for one."
-  if rescue.plan(game) != plan {
-    return "{changed_elsewhere}\n{begin_rescue(game, edit mode)}"
-  }
-
-  game.erase_mistakes()
-  "{display.game_grid(game)}\nEverything that's left is right."
 }
