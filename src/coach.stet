@@ -1,4 +1,5 @@
-// The dialogue during play. Nothing here waits or saves, so its tests need no server.
+// The dialogue during play. `run` hands each command to the part for its subject. Nothing here
+// waits or saves, so its tests need no server.
 part coach/moves, coach/copies, coach/hints, coach/rescues, secrecy
 
 import ./commands { Command }
@@ -47,133 +48,37 @@ pub fn respond(edit game: Game, edit mode: Mode, words: [Str]) -> Text {
 const changed_elsewhere = "The game has been changed from another connection, so I'll look again."
 const start_again = "To begin again, type \"new\"."
 
+// The rules that are named in these claims are spelled out at the end of their subject's part.
 fn run(edit game: Game, edit mode: Mode, command: Command) -> Text {
-  // **A little at a time.** The reasoning is only told to a solver who has heard the technique and
-  // asks for more, and the technique only to one who has heard the area.
-  claim if hints.reasoning called { command is :more and old mode is :hint(_, :technique, _) }
-  claim if hints.technique called { command is :more and old mode is :hint(_, :area, _) }
-  claim if mode is :hint(step, :technique, is_cautioned) {
-    mode == old mode or (command is :more and old mode == :hint(step, :area, is_cautioned))
+  claim game.puzzle == (old game).puzzle
+  claim records_moves(command, old game, game)
+
+  claim goes_by_levels(command, old mode, mode)
+  claim begins_with_gentlest(command, game, mode)
+  claim keeps_caution_true(old game, old mode, mode)
+  claim rules_out_what_is_told(command, old game, old mode, game)
+  claim if command is :hint | :more or has_begun_hint(old mode, mode) {
+    succeeds and tells_hint_as_worded(command, old mode, mode, result)
   }
 
-  // **Always cautioned.** A hint only goes on if it gave the caution and a digit in pen is wrong
-  // now, or if neither is so. Only `begin_hint` says whether it gave it.
-  claim if hints.technique called or hints.reasoning called {
-    old mode is :hint(_, _, is_cautioned) and is_cautioned == has_slipped(old game)
+  claim if command is :rescue {
+    succeeds and game == old game and tells_plan(game, mode, result)
   }
 
-  claim if mode is :hint(_, :area, is_cautioned) and mode != old mode {
-    succeeds
-      and is_cautioned == has_slipped(old game)
-      and last begin_hint returned told
-      and result.ends_with(told)
-  }
+  claim if command is :mend { succeeds and mends_as_told(old game, old mode, game) }
+  claim hides_no_mistake(command, old game, game)
+  claim judges_crossing_out(command, old game, game)
 
-  // All three levels are about one step, which is the gentlest in the game as it is now.
+  claim if command is :fits(_) | :all_fits { succeeds and game == old game and mode == old mode }
+
+  // All that's told is about the game as it is now, so a hint's three levels are about one step.
   claim before hints.area(named) { gentlest(old game)?.deduction.area == named }
   claim before hints.technique(named) { gentlest(old game)?.technique == named }
   claim before hints.reasoning(_, told) { gentlest(old game) == told }
-  claim if command is :hint
-      and game.trusted_board().digits.has(none)
-      and gentlest(game) is some(step) {
-    mode == :hint(step, :area, has_slipped(game))
-  }
-
-  // Nothing is added to a hint's words here, where the proofs in secrecy.stet wouldn't see it.
-  claim if command is :hint {
-    succeeds and last begin_hint returned told and result == told
-  }
-
-  claim if command is :more {
-    succeeds and last continue_hint returned told and result == told
-  }
-
-  // **The rescue.** It tells the plan for the game as it is now, and changes nothing.
   claim before Rescue.describe(told) { rescue.plan(old game) == told }
-  claim if command is :rescue {
-    succeeds and game == old game and match rescue.plan(game) {
-      some(plan) => mode == :rescue(plan) and result.starts_with(plan.describe())
-      none => mode is :play and result == no_mistake
-    }
-  }
-
-  // Mending empties just the squares that the solver was told of, and only if that's still the
-  // plan. It leaves nothing wrong, and never touches a right entry.
-  claim if command is :mend {
-    succeeds
-      and if old mode is :rescue(told) and rescue.plan(old game) == told {
-        every square in 0..81 {
-          goes = told.wrong_digits.has(square) or told.wrong_marks.has(square)
-          game.writing(square) == (if goes { :blank } else { (old game).writing(square) })
-            and goes == (old game).is_wrong(square)
-            and not game.is_wrong(square)
-        }
-      } else {
-        game == old game
-      }
-  }
-
-  // A mistake is never hidden from a rescue. It stays until the solver writes its square afresh,
-  // erases it, undoes a move or mends.
-  claim every square in 0..81 {
-    if (old game).is_wrong(square) and not game.is_wrong(square) {
-      match command {
-        :pen(changed, _) | :pencil(changed, _) | :erase(changed) => changed == square
-        :undo | :mend => true
-        else => false
-      }
-    }
-  }
-
-  // Crossing out a square's true digit is always a mistake, and crossing out another never is.
-  claim if command is :cross(square, crossed) and game.moves != (old game).moves {
-    game.is_wrong(square)
-      == ((old game).is_wrong(square) or crossed.has(game.puzzle.answers()[square]))
-  }
-
-  // **What fits.** Asking changes nothing, and leaves a hint or a rescue where it was.
-  claim if command is :fits(_) | :all_fits { succeeds and game == old game and mode == old mode }
-
-  // What's told is about the square that was asked for, in the game as it is now.
+  claim before fits.describe_all(told) { told == fits.survey(old game) }
   claim before Fit.describe(told, square) {
     command == :fits(square) and told == fits.survey(old game)[square]
-  }
-
-  claim before fits.describe_all(told) { told == fits.survey(old game) }
-
-  // **Printed digits.** No command swaps the game for one with another puzzle.
-  claim game.puzzle == (old game).puzzle
-
-  // **The moves.** One that's allowed is recorded. Only `undo` takes any away, and just the last,
-  // or the whole of the copy that it came from.
-  spec made = (old game).moves
-  claim match command {
-    :pen(square, digit) => game.moves == with_move(old game, square, :pen(digit))
-    :erase(square) => game.moves == with_move(old game, square, :blank)
-    :pencil(square, marks) => game.moves
-      == if (old game).writing(square) is :pen(_) {
-        made
-      } else {
-        with_move(old game, square, :pencil(marks))
-      }
-    :cross(_, _) | :mend => game.moves[..made.size] == made
-    :undo =>
-      game.moves == made[..(old game).copy_of(made.size - 1)?.start else max(made.size - 1, 0)]
-    else => game.moves == made
-  }
-
-  // A move that stays is still part of the same copy, if any, and no command here makes a copy.
-  claim every at in 0..game.moves.size { game.copy_of(at) == (old game).copy_of(at) }
-
-  // What's ruled out changes only when a hint is told in full, and grows by just its conclusion.
-  claim if command is :more
-      and old mode is :hint(step, :technique, is_cautioned)
-      and gentlest(old game) == step
-      and has_slipped(old game) == is_cautioned
-      and step.deduction.conclusion is :rule_out(placements) {
-    game.ruled_out == (old game).ruled_out + placements
-  } else {
-    game.ruled_out == (old game).ruled_out
   }
 
   move_count = game.moves.size

@@ -1,11 +1,6 @@
 // Writing in a square, and taking a move back.
 part of coach
 
-spec fn with_move(game: Game, square: Square, writing: Writing) -> [Move] {
-  is_allowed = game.puzzle.printed[square] is none and game.moves.size < max_moves
-  if is_allowed { game.moves + [Move { square, writing }] } else { game.moves }
-}
-
 fn play(edit game: Game, move: Move) -> Text {
   game.play(move)
   "Move {game.moves.size}: {display.move(move)}."
@@ -59,4 +54,33 @@ fn take_back(edit game: Game) -> Text {
     some(:copied(span)) => "Took back {display.numbered("move", span)}: copied from your paper."
     none => "There's no move to take back."
   }
+}
+
+// ## Rules for `run`
+
+// **The moves.** One that's allowed is recorded. Only `undo` takes any away, and just the last, or
+// the whole of the copy that it came from.
+spec fn records_moves(command: Command, old_game: Game, game: Game) -> Bool {
+  made = old_game.moves
+  has_right_moves = match command {
+    :pen(square, digit) => game.moves == with_move(old_game, square, :pen(digit))
+    :erase(square) => game.moves == with_move(old_game, square, :blank)
+    :pencil(square, marks) => game.moves
+      == if old_game.writing(square) is :pen(_) {
+        made
+      } else {
+        with_move(old_game, square, :pencil(marks))
+      }
+    :cross(_, _) | :mend => game.moves[..made.size] == made
+    :undo => game.moves == made[..old_game.copy_of(made.size - 1)?.start else max(made.size - 1, 0)]
+    else => game.moves == made
+  }
+
+  // A move that stays is still part of the same copy, if any, and no command makes a copy.
+  has_right_moves and every at in 0..game.moves.size { game.copy_of(at) == old_game.copy_of(at) }
+}
+
+spec fn with_move(game: Game, square: Square, writing: Writing) -> [Move] {
+  is_allowed = game.puzzle.printed[square] is none and game.moves.size < max_moves
+  if is_allowed { game.moves + [Move { square, writing }] } else { game.moves }
 }
