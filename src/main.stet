@@ -3,7 +3,6 @@
 // A coach for a paper sudoku, which talks in lines of text over TCP. README.md shows the dialogue.
 import cli
 import net
-import semaphore
 import system
 import tasks
 import server/listener
@@ -16,6 +15,7 @@ import ./saving
 import ./state { database }
 import ./talk
 import ./techniques
+import ./turns
 
 // **One solution.** No game is ever begun with any other puzzle.
 claim before game.Game.new(puzzle) { grid.has_only(puzzle.printed, puzzle.answers()) }
@@ -48,9 +48,7 @@ fn main() {
   system.private_file_modes()  // so that this machine's other users can't read what it saves
   options = cli.read<Options>("coach")
   data: Path = options.data?.path() else "data"
-  with saved_state.Store = database.open_in(data),
-      saving.Door = semaphore.Semaphore.new(1),
-      saving.Room = saving.Crowd {} {
+  with saved_state.Store = database.open_in(data), turns.Turns = turns.new() {
     database.upkeep().run(() => serve(options.listen))
   }
 }
