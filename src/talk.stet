@@ -9,7 +9,7 @@ import ./codes
 import ./commands
 import ./display
 import ./game { Game }
-import ./saving { Trouble }
+import ./saving
 import ./setup { Setup }
 import ./state { database }
 
@@ -51,22 +51,7 @@ pub fn handle_connection(edit connection: listener.Connection) {
       return connection.send(display.for_terminal(farewell(stage)))
     }
 
-    reply = respond(connection, edit stage, words) catch trouble { explain(trouble, words) }
-  }
-}
-
-const cant_check = """
-  I can't check the game yet, because a save is in doubt.
-  When I can, look at "moves" before you repeat anything.
-  """
-
-fn explain(trouble: Trouble, words: [Str]) -> Text {
-  match trouble {
-    :refused => "I couldn't save that, so nothing has changed. Please try again in a little while."
-    :unsure => "I can't tell whether that was saved. Please check before you go on."
-    :unchecked if words is ["resume" | "start", ..] =>
-      "{cant_check}\nPlease try \"{words[0]}\" again in a little while."
-    :unchecked => cant_check
+    reply = respond(connection, edit stage, words)
   }
 }
 
@@ -108,7 +93,7 @@ fn start(connection: listener.Connection, edit stage: Stage) -> Text {
   }
 
   code = codes.random()
-  saving.change((state, tx) => state.add_game(code, Game(puzzle), tx.now))
+  saving.add_game(code, Game(puzzle)) catch trouble { return trouble.describe(retry: "start") }
   stage = :playing(code, :play)
   "{way_back(stage)}{commands.summary}"
 }
@@ -118,36 +103,31 @@ fn resume(connection: listener.Connection, edit stage: Stage, code: Str) -> Text
   match auth_throttle.attempt(caller, () => database.state().game(code)) {
     :valid(_) => {
       // The game that was just found may have a save in doubt.
-      game = saving.change((state, _) => state.known_game(code)) catch _ { fail Trouble.unchecked }
+      picture = saving.with_game(code, game => display.game_grid(game)) catch trouble {
+        return trouble.describe(retry: "resume")
+      }
+
       stage = :playing(code, :play)
-      "Welcome back.\n{display.game_grid(game)}"
+      "Welcome back.\n{picture}"
     }
     :invalid => "I have no game with that code."
     :try_later => "That's too many wrong codes. Please try again in a minute."
   }
 }
 
-// Each line is one change to the store, so two connections can share a game.
+// Each line is one change to the store, so two connections can share a game. The mode only moves on
+// once that change has gone through.
 fn play(code: Str, edit mode: Mode, words: [Str]) -> Text {
-  (reply, next_mode) = saving.change((state, tx) => {
-    (answer, draft_mode, changed) = play_draft(state.known_game(code), mode, words)
-    if changed is some(game) { state.save_game(code, game, tx.now) }
-    (answer, draft_mode)
+  (reply, next_mode) = saving.with_game(code, game => {
+    var next = copy mode
+    answer = coach.respond(edit game, edit next, words)
+    (answer, next)
   }) catch trouble {
-    // A line that has nothing to save can be caught up in another connection's save.
-    (_, _, changed) = play_draft(database.state().known_game(code), mode, words)
-    fail if changed is none { Trouble.unchecked } else { trouble }
+    return trouble.describe()
   }
 
   mode = next_mode
   reply
-}
-
-// Returns the reply, the next mode, and the game if the line changes it.
-fn play_draft(saved: Game, mode: Mode, words: [Str]) -> (Text, Mode, Game?) {
-  var game = copy saved, draft_mode = copy mode
-  reply = coach.respond(edit game, edit draft_mode, words)
-  (reply, draft_mode, if game == saved { none } else { some(game) })
 }
 
 fn way_back(stage: Stage) -> Text {
