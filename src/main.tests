@@ -1,30 +1,25 @@
 // These tests run the real main on a simulated network, disk and clock.
-import net
-import system
 import tasks
 import server/scenarios {
   checkpoint, close, day, kill, move_clock, power_loss, send_sigterm, set_disk_fault, start, wait,
   write_bytes, write_bytes_until, write_file,
 }
+import ./client { guess, reach_check, reach_pointing, send, start_game, unwrapped, wrong_code }
+import ./devices { DiskHealth, Whereabouts, set_disk_failing }
 import ./samples
-import ./wording
 
-with scenarios
+with scenarios, DiskHealth = devices.Health {}, Whereabouts = devices.Address {}
 
-fn with_server(scenario: fn()) {
-  scenarios.run(main, settings: ["--listen", "127.0.0.1:8090"], scenario)
+fn with_server(program: concurrent fn() -> u8 = main, scene: fn()) {
+  scenarios.run(program, settings: ["--listen", "127.0.0.1:8090"], scene)
 }
 
-// Sends a line on the named connection, which stays open, and returns the reply.
-fn send(connection: Str, line: Str) -> Text {
-  write_bytes(connection, "{line}\n", 10s).bytes().utf8_lossy()
+fn on_worn_disk() -> u8 {
+  with Disk = devices.WornDisk {} { main() }
 }
 
-// Starts a game, and returns the line that resumes it.
-fn start_game(connection: Str, printed: Str = samples.easy) -> Text {
-  _ = send(connection, printed)
-  (_, rest) = send(connection, "start").cut_text("type: ")
-  (rest else panic("the game didn't start")).lines()[0]
+fn in_public() -> u8 {
+  with Net = devices.PublicCallers {} { main() }
 }
 
 test "the coach greets, prompts and says goodbye" {
@@ -196,18 +191,6 @@ test "whatever fails, an undo or a mend is all or nothing, and is kept if it's c
     if reply.contains(confirmation) { expect moves == moves_after }
     if reply.contains("nothing has changed") { expect moves == 2 }
   })
-}
-
-// Follows the hints for the moderate puzzle, and stops at the second level of the first that rules
-// something out.
-fn reach_pointing(connection: Str) {
-  loop {
-    expect send(connection, "hint").starts_with("Look at")
-    if send(connection, "more").starts_with("Try pointing.") { return }
-    lines = send(connection, "more").lines()
-    move = lines.flat_map(line => wording.blanks(line, "So _ is _.")).join(" ")
-    expect send(connection, move).starts_with("Move")
-  }
 }
 
 test "what a hint ruled out outlasts an undo and a power failure" {
@@ -444,21 +427,6 @@ test "a game outlasts a slow clock's being put right" {
 
 // ## Copies
 
-// Types a copy whose first rows are given, with `same` for the rest, and returns the check.
-fn reach_check(connection: Str, rows: [Str]) -> Text {
-  var reply = send(connection, "copy")
-  for at in 0..9 {
-    expect reply.ends_with("copy {at + 1}> ")
-    reply = send(connection, rows.get(at) else "same")
-  }
-
-  expect reply.ends_with("\r\ncopy check> ")
-  reply
-}
-
-// Undoes the wrapping of long lines.
-fn unwrapped(reply: Str) -> Text { reply.replace("\r\n", " ") }
-
 test "a copy is still a copy after a restart" {
   with_server(() => {
     resume = start_game("a")
@@ -627,54 +595,6 @@ test "fits leaves a hint where it was, and heeds it once it's told in full, even
 
 // ## Saves in doubt
 
-// Two faults that a scene's own disk doesn't have. With `no_truncating`, a save whose sync has
-// failed can't be taken back. With `no_writing`, the disk seems to have room, but has none.
-type Wear = sound | no_truncating | no_writing
-
-shared port DiskHealth = Health { wear, set_wear }
-
-type Health { now: Wear = :sound }
-
-fn Health.wear(self) -> Wear { @now }
-
-fn Health.set_wear(edit self, wear: Wear) { @now = wear }
-
-with DiskHealth = Health {}
-
-type WornDisk {}
-
-WornDisk is Disk {
-  fn truncate_and_reopen(self, file: system.OpenFile, size: Int) -> Disk.truncate_and_reopen {
-    if DiskHealth.wear() is :no_truncating { return :failed(:other) }
-    Disk.truncate_and_reopen(file, size)
-  }
-
-  fn write_at(self, file: system.OpenFile, at: Int, bytes: [u8]) -> Disk.write_at {
-    if DiskHealth.wear() is :no_writing { return :failed(:full) }
-    Disk.write_at(file, at, bytes)
-  }
-
-  forward open, open_like, open_to_change, open_above, save_target, draft, draft_in_turn
-  forward draft_like, create_to_replace, publish, copy_range, read_at, read_at_yielding
-  forward sync, sync_yielding, resize, reserve, size, stat_file, lock, is_locked, sync_parent
-  forward unlink, keep_open, free_space, close, real_path
-}
-
-fn with_worn_disk(scenario: fn()) {
-  scenarios.run(
-    () => {
-      with Disk = WornDisk {} { main() }
-    },
-    settings: ["--listen", "127.0.0.1:8090"],
-    scenario,
-  )
-}
-
-fn set_disk_failing(is_failing: Bool) {
-  DiskHealth.set_wear(if is_failing { :no_truncating } else { :sound })
-  set_disk_fault(if is_failing { :error } else { :ok })
-}
-
 const cant_tell = "I can't tell whether that was saved. Please check before you go on.\r\n"
 
 const cant_check: Text = "I can't check the game yet, because a save is in doubt.\r\n"
@@ -685,7 +605,7 @@ fn cant_check_for(command: Str) -> Text {
 }
 
 test "after a doubtful undo, the coach can't check the game until the disk is sound" {
-  with_worn_disk(() => {
+  with_server(on_worn_disk, () => {
     resume = start_game("a")
     for line in ["r1c3 4", "r1c4 6"] { _ = send("a", line) }
     _ = send("b", "")
@@ -712,7 +632,7 @@ test "after a doubtful undo, the coach can't check the game until the disk is so
 }
 
 test "while a save is in doubt, a solver can still type in a new puzzle, or leave" {
-  with_worn_disk(() => {
+  with_server(on_worn_disk, () => {
     resume = start_game("a")
     _ = send("a", "r1c3 4")
     set_disk_failing(true)
@@ -739,7 +659,7 @@ const saves: List<List<Text>> = [
 
 test "whichever save is in doubt, no connection is told of the game, whatever it was doing" {
   lines = each(saves)
-  with_worn_disk(() => {
+  with_server(on_worn_disk, () => {
     resume = start_game("saver", samples.nearly_done)
     for line in lines[..lines.size - 1] { _ = send("saver", line) }
 
@@ -777,7 +697,7 @@ fn save_and_look_at_once(resume: Str, make_disk_fail: fn()) -> List<Text> {
 }
 
 test "of lines that are sent at once as the disk fails, none is told that nothing has changed" {
-  with_worn_disk(() => {
+  with_server(on_worn_disk, () => {
     resume = start_game("owner")
     _ = send("owner", "r1c3 4")
     (listed, welcome) = (send("owner", "moves"), send("owner", resume))
@@ -806,7 +726,7 @@ test "of lines that are sent at once to a full disk, each save is refused and ea
 }
 
 test "on a full disk, a stream of refused saves isn't taken for a save in doubt" {
-  with_worn_disk(() => {
+  with_server(on_worn_disk, () => {
     resume = start_game("owner")
     for i in 0..4 { _ = send("guest-{i}", resume) }
 
@@ -824,44 +744,8 @@ test "on a full disk, a stream of refused saves isn't taken for a save in doubt"
 
 // ## Limits for each address
 
-// A scene's callers are all local, and those are never slowed. This makes them one public address,
-// which a test can change.
-shared port Whereabouts = Address { network, move_away }
-
-type Address { number: u32 = 1 }
-
-fn Address.network(self) -> u32 { @number }
-
-fn Address.move_away(edit self) { @number += 1 }
-
-with Whereabouts = Address {}
-
-type PublicCallers {}
-
-PublicCallers is Net {
-  fn peer_key(self, _connection: net.Conn) -> net.PeerKey? {
-    network = Whereabouts.network()
-    net.PeerKey { network, subnet: u64(network), is_public: true }
-  }
-
-  forward listen, listen_as, accept, connect, connect_public, read, read_some, peek
-  forward write, write_pieces, write_counted, write_some, bytes_written, unacked_bytes
-  forward wait_for_any, wait_for_close, cancel_on_close, shutdown, cancel_holder, close
-  forward reset_on_close, is_open, keep_open, attach_to_task
-}
-
-fn with_public_server(scenario: fn()) {
-  scenarios.run(
-    () => {
-      with Net = PublicCallers {} { main() }
-    },
-    settings: ["--listen", "127.0.0.1:8090"],
-    scenario,
-  )
-}
-
 test "an address that has started its 200 games doesn't stop another from starting one" {
-  with_public_server(() => {
+  with_server(in_public, () => {
     lines = "new\n{samples.easy}\nstart\n".repeat(201)
     replies = write_bytes_until("busy", lines, 1m, reply => reply.contains("a great many"))
     expect replies.bytes().utf8_lossy().count("Squares are named") == 200
@@ -871,15 +755,8 @@ test "an address that has started its 200 games doesn't stop another from starti
   })
 }
 
-const wrong_code = "resume bbbb-bbbb-bbbb"
-
-// Sends them all at once, so that no try is earned back between them.
-fn guess(connection: Str, count: Int) -> Text {
-  send(connection, List.filled(count, wrong_code).join("\n"))
-}
-
 test "a public address is slowed after 30 wrong codes, even on a new connection" {
-  with_public_server(() => {
+  with_server(in_public, () => {
     resume = start_game("owner")
     replies = guess("guesser", 35)
     expect replies.count("no game") == 30 and replies.count("too many wrong codes") == 5
@@ -895,7 +772,7 @@ test "a public address is slowed after 30 wrong codes, even on a new connection"
 }
 
 test "wrong codes from several connections at once share the 30 tries" {
-  with_public_server(() => {
+  with_server(in_public, () => {
     for i in 0..3 { _ = send("guesser-{i}", "") }
     replies = simulate(only: [], () => tasks.map_index(3, i => guess("guesser-{i}", 12))).join("")
     expect replies.count("no game") == 30 and replies.count("too many wrong codes") == 6
@@ -903,7 +780,7 @@ test "wrong codes from several connections at once share the 30 tries" {
 }
 
 test "a right code neither uses a try nor wins any back" {
-  with_public_server(() => {
+  with_server(in_public, () => {
     resume = start_game("a")
     expect guess("a", 29).count("no game") == 29
     for _ in 0..3 { expect send("a", resume).starts_with("Welcome back.") }
