@@ -22,6 +22,8 @@ fn in_public() -> u8 {
   with Net = devices.PublicCallers {} { main() }
 }
 
+// ## Beginning and leaving
+
 test "the coach greets, prompts and says goodbye" {
   with_server(() => {
     greeting = write_bytes("a", "", 1s).bytes()
@@ -51,6 +53,66 @@ test "a half-typed puzzle can be seen, but not started or skipped ahead in" {
   })
 }
 
+test "a puzzle without exactly one solution is refused" {
+  with_server(() => {
+    expect send("a", ".".repeat(81)).contains("more than one solution")
+    expect send("a", "start").ends_with("exactly one solution.\r\ncheck> ")
+  })
+}
+
+test "each solver has a game of their own" {
+  with_server(() => {
+    expect start_game("ann") != start_game("bo")
+    expect send("ann", "R1C3 4") == "Move 1: 4 in r1c3.\r\nplay> "
+    expect send("bo", "moves").starts_with("You haven't made a move yet.")
+  })
+}
+
+// secrecy.stet proves this of the other commands.
+test "start, resume, new and quit don't say whether anything is wrong" {
+  move = each("r1c3 4", "r1c3 1", "pencil r1c3 14", "pencil r1c3 12")
+  with_server(() => {
+    resume = start_game("a")
+    way_back = "To come back to this game later, type: {resume}\r\n"
+    instructions = send("b", "help").cut_text("row 1> ").1 else panic("there's no prompt")
+    expect send("a", move).starts_with("Move 1")
+    shown = send("a", "show")
+
+    expect send("a", "start") == "This game has already started.\r\nplay> "
+    expect send("a", "new") == "{way_back}{instructions}"
+    expect send("a", resume) == "Welcome back.\r\n{shown}"
+    expect send("a", "quit") == "{way_back}Goodbye.\r\n"
+  })
+}
+
+test "a code that's missing, cut short or too long opens no game, and leaves this one open" {
+  with_server(() => {
+    resume = start_game("a")
+    for line in [
+      "resume",
+      "resume -",
+      "resume é",
+      resume[..resume.size - 1],
+      resume + "b".repeat(1_000),
+    ] {
+      expect send("a", line).starts_with("I have no game")
+    }
+
+    expect send("a", "r1c3 4").starts_with("Move 1")
+  })
+}
+
+test "a hint doesn't carry over into another game of the same puzzle" {
+  with_server(() => {
+    other = start_game("b")
+    _ = start_game("a")
+    for line in ["hint", "more", other] { _ = send("a", line) }
+    expect send("a", "more").starts_with("There's no hint under way.")
+  })
+}
+
+// ## Stopping and coming back
+
 test "a puzzle is found by its code after a power failure" {
   with_server(() => {
     resume = start_game("before")
@@ -58,13 +120,6 @@ test "a puzzle is found by its code after a power failure" {
     start([])
     expect send("after", resume).contains("r1 | [5] [3]  .  |  .  [7]  .  |  .   .   .  |")
     expect send("after", "resume bbbb-bbbb-bbbb").contains("no game")
-  })
-}
-
-test "a puzzle without exactly one solution is refused" {
-  with_server(() => {
-    expect send("a", ".".repeat(81)).contains("more than one solution")
-    expect send("a", "start").ends_with("exactly one solution.\r\ncheck> ")
   })
 }
 
@@ -107,8 +162,8 @@ test "the coach says that it's closing, and has the whole game when it's back" {
   })
 }
 
-// The data folder that a build with the layout saved/0003 wrote in the test above, less the zeros
-// that it had reserved.
+// The same game, as a build with the layout in saved/0003 left its data folder. Only the zeros that
+// it had reserved are gone.
 const old_data = embed "old_data/"
 
 test "a game that an older build saved still opens, and can be played on" {
@@ -124,72 +179,6 @@ test "a game that an older build saved still opens, and can be played on" {
     _ = send("b", resume)
     expect send("b", "undo").starts_with("Took back move 4: 5 in r3c9.")
     expect_morning_kept("b", resume)
-  })
-}
-
-test "each solver has a game of their own" {
-  with_server(() => {
-    expect start_game("ann") != start_game("bo")
-    expect send("ann", "R1C3 4") == "Move 1: 4 in r1c3.\r\nplay> "
-    expect send("bo", "moves").starts_with("You haven't made a move yet.")
-  })
-}
-
-// secrecy.stet proves this of the other commands.
-test "start, resume, new and quit don't say whether anything is wrong" {
-  move = each("r1c3 4", "r1c3 1", "pencil r1c3 14", "pencil r1c3 12")
-  with_server(() => {
-    resume = start_game("a")
-    way_back = "To come back to this game later, type: {resume}\r\n"
-    instructions = send("b", "help").cut_text("row 1> ").1 else panic("there's no prompt")
-    expect send("a", move).starts_with("Move 1")
-    shown = send("a", "show")
-
-    expect send("a", "start") == "This game has already started.\r\nplay> "
-    expect send("a", "new") == "{way_back}{instructions}"
-    expect send("a", resume) == "Welcome back.\r\n{shown}"
-    expect send("a", "quit") == "{way_back}Goodbye.\r\n"
-  })
-}
-
-test "moves that are made in one game at once are all kept" {
-  with_server(() => {
-    resume = start_game("owner")
-    for i in 0..3 { _ = send("guest-{i}", resume) }
-
-    moves = ["r1c3 4", "r1c4 6", "r1c6 8"]
-    replies = simulate(only: [], () => tasks.map_index(3, i => send("guest-{i}", moves[i])))
-    expect replies.map(reply => copy reply[..6]).sorted() == ["Move 1", "Move 2", "Move 3"]
-    expect send("owner", "show").contains("r1 | [5] [3]  4  |  6  [7]  8  |")
-  })
-}
-
-test "whatever fails, a confirmed move is kept" {
-  with_server(() => {
-    resume = start_game("writer")
-    reply = simulate(() => send("writer", "r1c3 4"))
-
-    _ = send("reader", resume)
-    listing = send("reader", "moves")
-    was_saved = listing == "Move 1: 4 in r1c3\r\nplay> "
-    expect was_saved or listing.starts_with("You haven't made a move yet.")
-    if reply.starts_with("Move") { expect was_saved }
-    if reply.contains("nothing has changed") { expect not was_saved }
-  })
-}
-
-test "whatever fails, an undo or a mend is all or nothing, and is kept if it's confirmed" {
-  (line, confirmation, moves_after) = each(("undo", "Took back", 1), ("mend", "left is right", 4))
-  with_server(() => {
-    resume = start_game("writer")
-    for earlier in ["r1c3 1", "r1c4 2", "rescue"] { _ = send("writer", earlier) }
-    reply = simulate(() => send("writer", line))
-
-    _ = send("reader", resume)
-    moves = send("reader", "moves").count("Move")
-    expect moves == 2 or moves == moves_after
-    if reply.contains(confirmation) { expect moves == moves_after }
-    if reply.contains("nothing has changed") { expect moves == 2 }
   })
 }
 
@@ -220,51 +209,24 @@ test "a hint counts as told once the last more is answered, even if that's never
   })
 }
 
-test "a hint isn't told in full until what it rules out has been saved" {
-  with_server(() => {
-    _ = start_game("a", samples.moderate)
-    reach_pointing("a")
-    set_disk_fault(:full)
-    expect send("a", "more").starts_with("I couldn't save that")
-    expect not send("a", "show").contains("Ruled out")
-    set_disk_fault(:ok)
-    expect send("a", "more").contains("So you can rule out")
-  })
-}
+// ## Sharing a game
 
-test "with a full disk, a move is refused and the grid can still be seen" {
-  with_server(() => {
-    _ = start_game("a")
-    set_disk_fault(:full)
-    expect send("a", "r1c3 4").contains("nothing has changed")
-    expect send("a", "show").contains("r1 | [5] [3]  .  |")
-    set_disk_fault(:ok)
-    expect send("a", "r1c3 4").starts_with("Move 1")
-  })
-}
+const changed = "The game has been changed from another connection, so I'll look again. "
 
-test "with a full disk, a puzzle stays at its check until there's room to start" {
-  with_server(() => {
-    _ = start_game("a")
-    _ = send("b", samples.easy)
-    set_disk_fault(:full)
-    expect unwrapped(send("b", "start"))
-      == "I couldn't save that, so nothing has changed. Please try again in a little while. check> "
-    set_disk_fault(:ok)
-    expect send("b", "start").starts_with("To come back")
-  })
-}
+const caution: Text = "A digit that you've written is wrong, and \"rescue\" will find it. "
+  + "My hints treat any such square as empty. "
 
-test "a game's code never reaches the log, even when the disk fails" {
-  with_server(() => {
-    since = checkpoint()
-    resume = start_game("a")
-    set_disk_fault(each(:full, :error, :slow(1m)))
-    for line in ["r1c3 4", "show", resume, "{resume}b", "quit"] { _ = send("a", line) }
+const first_area = "Look at the top-middle box."
 
-    wait(5m)
-    code = resume.trim_prefix("resume ")
-    expect since.places_reached(code) == [] and since.places_reached(code.replace("-", "")) == []
+test "moves that are made in one game at once are all kept" {
+  with_server(() => {
+    resume = start_game("owner")
+    for i in 0..3 { _ = send("guest-{i}", resume) }
+
+    moves = ["r1c3 4", "r1c4 6", "r1c6 8"]
+    replies = simulate(only: [], () => tasks.map_index(3, i => send("guest-{i}", moves[i])))
+    expect replies.map(reply => copy reply[..6]).sorted() == ["Move 1", "Move 2", "Move 3"]
+    expect send("owner", "show").contains("r1 | [5] [3]  4  |  6  [7]  8  |")
   })
 }
 
@@ -279,13 +241,6 @@ test "a hint begins again if another connection has made its move" {
     expect reply.contains("Look at") and not reply.bytes.any(byte => byte.is_digit())
   })
 }
-
-const changed = "The game has been changed from another connection, so I'll look again. "
-
-const caution: Text = "A digit that you've written is wrong, and \"rescue\" will find it. "
-  + "My hints treat any such square as empty. "
-
-const first_area = "Look at the top-middle box."
 
 test "a hint begins again, with the caution, if another connection writes a wrong digit" {
   has_heard_technique = each(false, true)
@@ -324,15 +279,6 @@ test "a hint carries on if another connection leaves its caution the same" {
   })
 }
 
-test "a hint doesn't carry over into another game of the same puzzle" {
-  with_server(() => {
-    other = start_game("b")
-    _ = start_game("a")
-    for line in ["hint", "more", other] { _ = send("a", line) }
-    expect send("a", "more").starts_with("There's no hint under way.")
-  })
-}
-
 test "a rescue doesn't mend a mistake that it hasn't shown" {
   with_server(() => {
     _ = send("b", start_game("a"))
@@ -354,6 +300,8 @@ test "a rescue has nothing to mend once another connection has put the mistake r
     expect send("a", "moves") == "Move 1: 1 in r1c3\r\nMove 2: 4 in r1c3\r\nplay> "
   })
 }
+
+// ## Time
 
 test "a solver can think for hours without being cut off" {
   with_server(() => {
@@ -510,39 +458,6 @@ test "of several copies that are confirmed at once, one is kept and the others a
   })
 }
 
-test "whatever fails, a copy or its undo is all or nothing, and is kept if it's confirmed" {
-  line = each("done", "undo")
-  with_server(() => {
-    resume = start_game("writer")
-    _ = send("writer", "r9c1 3")
-    without = send("writer", "moves")
-    whole = without.trim_suffix("play> ")
-      + "Move 2: 1 in r1c3 (copied)\r\nMove 3: 6 in r1c4 (copied)\r\nplay> "
-    (before, after) = if line == "done" { (without, whole) } else { (whole, without) }
-    _ = reach_check("writer", ["53167...."])
-    if line == "undo" { _ = send("writer", "done") }
-    reply = simulate(() => send("writer", line))
-
-    _ = send("reader", resume)
-    listing = send("reader", "moves")
-    expect listing == before or listing == after
-    if reply.contains("copied from your paper") { expect listing == after }
-    if reply.contains("nothing has changed") { expect listing == before }
-  })
-}
-
-test "with a full disk, a copy stays at its check" {
-  with_server(() => {
-    _ = start_game("a")
-    _ = reach_check("a", ["53467...."])
-    set_disk_fault(:full)
-    reply = send("a", "done")
-    expect reply.contains("nothing has changed") and reply.ends_with("copy check> ")
-    set_disk_fault(:ok)
-    expect send("a", "done").starts_with("Moves 1 to 2: copied")
-  })
-}
-
 test "new, quit and resume drop a copy, and a wrong code or start doesn't" {
   with_server(() => {
     resume = start_game("a")
@@ -590,6 +505,120 @@ test "fits leaves a hint where it was, and heeds it once it's told in full, even
     _ = send("b", resume)
     expect send("b", "fits r4c4") == "r4c4 can take 3 or 5.\r\nplay> "
     expect send("b", "fits").contains("r4c1(2,3) r4c4(3,5) r4c6(2,9)")
+  })
+}
+
+// ## A full or failing disk
+
+test "with a full disk, a move is refused and the grid can still be seen" {
+  with_server(() => {
+    _ = start_game("a")
+    set_disk_fault(:full)
+    expect send("a", "r1c3 4").contains("nothing has changed")
+    expect send("a", "show").contains("r1 | [5] [3]  .  |")
+    set_disk_fault(:ok)
+    expect send("a", "r1c3 4").starts_with("Move 1")
+  })
+}
+
+test "with a full disk, a puzzle stays at its check until there's room to start" {
+  with_server(() => {
+    _ = start_game("a")
+    _ = send("b", samples.easy)
+    set_disk_fault(:full)
+    expect unwrapped(send("b", "start"))
+      == "I couldn't save that, so nothing has changed. Please try again in a little while. check> "
+    set_disk_fault(:ok)
+    expect send("b", "start").starts_with("To come back")
+  })
+}
+
+test "with a full disk, a copy stays at its check" {
+  with_server(() => {
+    _ = start_game("a")
+    _ = reach_check("a", ["53467...."])
+    set_disk_fault(:full)
+    reply = send("a", "done")
+    expect reply.contains("nothing has changed") and reply.ends_with("copy check> ")
+    set_disk_fault(:ok)
+    expect send("a", "done").starts_with("Moves 1 to 2: copied")
+  })
+}
+
+test "a hint isn't told in full until what it rules out has been saved" {
+  with_server(() => {
+    _ = start_game("a", samples.moderate)
+    reach_pointing("a")
+    set_disk_fault(:full)
+    expect send("a", "more").starts_with("I couldn't save that")
+    expect not send("a", "show").contains("Ruled out")
+    set_disk_fault(:ok)
+    expect send("a", "more").contains("So you can rule out")
+  })
+}
+
+test "a game's code never reaches the log, even when the disk fails" {
+  with_server(() => {
+    since = checkpoint()
+    resume = start_game("a")
+    set_disk_fault(each(:full, :error, :slow(1m)))
+    for line in ["r1c3 4", "show", resume, "{resume}b", "quit"] { _ = send("a", line) }
+
+    wait(5m)
+    code = resume.trim_prefix("resume ")
+    expect since.places_reached(code) == [] and since.places_reached(code.replace("-", "")) == []
+  })
+}
+
+// ## Whatever fails
+
+test "whatever fails, a confirmed move is kept" {
+  with_server(() => {
+    resume = start_game("writer")
+    reply = simulate(() => send("writer", "r1c3 4"))
+
+    _ = send("reader", resume)
+    listing = send("reader", "moves")
+    was_saved = listing == "Move 1: 4 in r1c3\r\nplay> "
+    expect was_saved or listing.starts_with("You haven't made a move yet.")
+    if reply.starts_with("Move") { expect was_saved }
+    if reply.contains("nothing has changed") { expect not was_saved }
+  })
+}
+
+test "whatever fails, an undo or a mend is all or nothing, and is kept if it's confirmed" {
+  (line, confirmation, moves_after) = each(("undo", "Took back", 1), ("mend", "left is right", 4))
+  with_server(() => {
+    resume = start_game("writer")
+    for earlier in ["r1c3 1", "r1c4 2", "rescue"] { _ = send("writer", earlier) }
+    reply = simulate(() => send("writer", line))
+
+    _ = send("reader", resume)
+    moves = send("reader", "moves").count("Move")
+    expect moves == 2 or moves == moves_after
+    if reply.contains(confirmation) { expect moves == moves_after }
+    if reply.contains("nothing has changed") { expect moves == 2 }
+  })
+}
+
+test "whatever fails, a copy or its undo is all or nothing, and is kept if it's confirmed" {
+  line = each("done", "undo")
+  with_server(() => {
+    resume = start_game("writer")
+    _ = send("writer", "r9c1 3")
+    without = send("writer", "moves")
+    whole = without.trim_suffix("play> ")
+      + "Move 2: 1 in r1c3 (copied)\r\nMove 3: 6 in r1c4 (copied)\r\nplay> "
+    (before, after) = if line == "done" { (without, whole) } else { (whole, without) }
+    _ = reach_check("writer", ["53167...."])
+    if line == "undo" { _ = send("writer", "done") }
+    reply = simulate(() => send("writer", line))
+
+    _ = send("reader", resume)
+    listing = send("reader", "moves")
+    expect listing == before or listing == after
+    if reply.contains("copied from your paper") { expect listing == after }
+    if reply.contains("nothing has changed") { expect listing == before }
   })
 }
 
@@ -790,21 +819,4 @@ test "a right code neither uses a try nor wins any back" {
 
 test "a local address isn't slowed" {
   with_server(() => { expect guess("a", 35).count("no game") == 35 })
-}
-
-test "a code that's missing, cut short or too long opens no game, and leaves this one open" {
-  with_server(() => {
-    resume = start_game("a")
-    for line in [
-      "resume",
-      "resume -",
-      "resume é",
-      resume[..resume.size - 1],
-      resume + "b".repeat(1_000),
-    ] {
-      expect send("a", line).starts_with("I have no game")
-    }
-
-    expect send("a", "r1c3 4").starts_with("Move 1")
-  })
 }
