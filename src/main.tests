@@ -572,53 +572,52 @@ test "a game's code never reaches the log, even when the disk fails" {
 
 // ## Whatever fails
 
+// Has "writer" send a line while anything may fail. Another connection then has to find the moves
+// `before` or `after` it, and whichever the reply said, if it said.
+fn expect_all_or_nothing(resume: Str, line: Str, confirmation: Str, before: [Text], after: [Text]) {
+  reply = simulate(() => send("writer", line))
+
+  _ = send("reader", resume)
+  listing = send("reader", "moves")
+  expect listing == listing_of(before) or listing == listing_of(after)
+  if reply.contains(confirmation) { expect listing == listing_of(after) }
+  if reply.contains("nothing has changed") { expect listing == listing_of(before) }
+}
+
+fn listing_of(moves: [Text]) -> Text {
+  if moves.is_empty() { return "You haven't made a move yet.\r\nplay> " }
+  List.filled_by(moves.size, at => "Move {at + 1}: {moves[at]}\r\n").join("") + "play> "
+}
+
 test "whatever fails, a confirmed move is kept" {
   with_server(() => {
     resume = start_game("writer")
-    reply = simulate(() => send("writer", "r1c3 4"))
-
-    _ = send("reader", resume)
-    listing = send("reader", "moves")
-    was_saved = listing == "Move 1: 4 in r1c3\r\nplay> "
-    expect was_saved or listing.starts_with("You haven't made a move yet.")
-    if reply.starts_with("Move") { expect was_saved }
-    if reply.contains("nothing has changed") { expect not was_saved }
+    expect_all_or_nothing(resume, "r1c3 4", "Move", before: [], after: ["4 in r1c3"])
   })
 }
 
 test "whatever fails, an undo or a mend is all or nothing, and is kept if it's confirmed" {
-  (line, confirmation, moves_after) = each(("undo", "Took back", 1), ("mend", "left is right", 4))
+  slips: List<Text> = ["1 in r1c3", "2 in r1c4"]
+  mended = slips + ["r1c3 emptied", "r1c4 emptied"]
+  (line, confirmation, after) =
+    each(("undo", "Took back", slips[..1]), ("mend", "left is right", mended[..]))
   with_server(() => {
     resume = start_game("writer")
     for earlier in ["r1c3 1", "r1c4 2", "rescue"] { _ = send("writer", earlier) }
-    reply = simulate(() => send("writer", line))
-
-    _ = send("reader", resume)
-    moves = send("reader", "moves").count("Move")
-    expect moves == 2 or moves == moves_after
-    if reply.contains(confirmation) { expect moves == moves_after }
-    if reply.contains("nothing has changed") { expect moves == 2 }
+    expect_all_or_nothing(resume, line, confirmation, slips, after)
   })
 }
 
 test "whatever fails, a copy or its undo is all or nothing, and is kept if it's confirmed" {
-  line = each("done", "undo")
+  without: List<Text> = ["3 in r9c1"]
+  whole = without + ["1 in r1c3 (copied)", "6 in r1c4 (copied)"]
+  (line, before, after) = each(("done", without, whole), ("undo", whole, without))
   with_server(() => {
     resume = start_game("writer")
     _ = send("writer", "r9c1 3")
-    without = send("writer", "moves")
-    whole = without.trim_suffix("play> ")
-      + "Move 2: 1 in r1c3 (copied)\r\nMove 3: 6 in r1c4 (copied)\r\nplay> "
-    (before, after) = if line == "done" { (without, whole) } else { (whole, without) }
     _ = reach_check("writer", ["53167...."])
     if line == "undo" { _ = send("writer", "done") }
-    reply = simulate(() => send("writer", line))
-
-    _ = send("reader", resume)
-    listing = send("reader", "moves")
-    expect listing == before or listing == after
-    if reply.contains("copied from your paper") { expect listing == after }
-    if reply.contains("nothing has changed") { expect listing == before }
+    expect_all_or_nothing(resume, line, "copied from your paper", before, after)
   })
 }
 
