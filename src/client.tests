@@ -24,8 +24,8 @@ pub fn reach_pointing(connection: Str) {
   loop {
     expect send(connection, "hint").starts_with("Look at")
     if send(connection, "more").starts_with("Try pointing.") { return }
-    lines = send(connection, "more").lines()
-    move = lines.flat_map(line => wording.blanks(line, "So _ is _.")).join(" ")
+    reasoning = send(connection, "more").trim_suffix("play> ")
+    move = wording.advised_move(reasoning) else panic("the hint gave no digit")
     expect send(connection, move).starts_with("Move")
   }
 }

@@ -4,6 +4,7 @@ import ./notebook { Action, Notebook }
 import ./samples
 import ./skeptic { Paper }
 import ./textbook
+import ./wording { advised_move, has_digit }
 
 type Solver { game: Game, mode: Mode = :play }
 
@@ -152,7 +153,10 @@ test "marks that are refused make no move, and erasing an empty square makes one
 
 fn Solver.whole_hint(edit self) -> List<Text> { ["hint", "more", "more"].map(line => @say(line)) }
 
-fn has_digit(text: Str) -> Bool { text.bytes.any(byte => byte.is_digit()) }
+fn Solver.step(self) -> Step {
+  :hint(step, _, _) = @mode else panic("no hint is under way")
+  step
+}
 
 test "a hint names an area, then a technique, and only then a digit, which it doesn't write" {
   var solver = Solver()
@@ -280,17 +284,11 @@ fn Solver.follow_hint(edit self) -> Text {
   reasoning
 }
 
-fn advised_move(reasoning: Str) -> Text? {
-  ending = reasoning.lines().last() else panic("there's no reasoning")
-  ["So", square, "is", digit] = ending.trim_suffix(".").words().list() else return none
-  "{square} {digit}"
-}
-
 test "what a hint rules out is remembered only once it has been explained" {
   var solver = Solver(samples.moderate)
   loop {
     _ = solver.say("hint")
-    if solver.mode is :hint(step, _, _) and step.technique is :pointing { break }
+    if solver.step().technique is :pointing { break }
     _ = solver.follow_hint()
   }
 
@@ -352,27 +350,33 @@ test "hints alone solve hard puzzles, and no easier technique ever applies" {
   var solver = Solver(each(samples.hard))
   while not solver.game.is_solved() {
     expect not has_digit(solver.say("hint"))
-    :hint(step, _, _) = copy solver.mode else panic("the coach is stuck")
-    expect textbook.sheet_of(solver.game.trusted_board()).easiest() == step.technique
+    expect textbook.sheet_of(solver.game.trusted_board()).easiest() == solver.step().technique
     _ = solver.follow_hint()
   }
 
   expect solver.say("hint").starts_with("The puzzle is complete")
 }
 
+// Solves a puzzle by hints alone, while a skeptic checks each on a paper of its own. `midway` is
+// called between each hint's second level and its last.
+fn solve_with_skeptic(printed: Str, midway: fn(edit Solver, Paper)) {
+  var solver = Solver(printed), paper = Paper { digits: samples.grid_of(printed) }
+  while paper.digits.has(none) {
+    area = solver.say("hint")
+    technique = solver.step().technique
+    what_to_look_for = solver.say("more")
+    midway(edit solver, paper)
+    if paper.hear(technique, [area, what_to_look_for, solver.say("more")]) is some(given) {
+      paper.digits[given.square] = given.digit
+      _ = solver.say("{grid.name(given.square)} {given.digit}")
+    }
+  }
+}
+
 test "a skeptic agrees with every hint, from the printed digits to the full grid" {
   var heard = Set<techniques.Technique>()
   for printed in samples.hard {
-    var solver = Solver(printed), paper = Paper { digits: samples.grid_of(printed) }
-    while paper.digits.has(none) {
-      area = solver.say("hint")
-      :hint(step, _, _) = copy solver.mode else panic("the coach is stuck")
-      heard.add(step.technique)
-      if paper.hear(step.technique, [area, solver.say("more"), solver.say("more")]) is some(given) {
-        paper.digits[given.square] = given.digit
-        _ = solver.say("{grid.name(given.square)} {given.digit}")
-      }
-    }
+    solve_with_skeptic(printed, (solver, _) => { heard.add(solver.step().technique) })
   }
 
   expect heard == Set.of(techniques.Technique.all)
@@ -425,9 +429,8 @@ fn first_reasoning(technique: techniques.Technique) -> Text {
   var solver = Solver(samples.hard[0])
   loop {
     _ = solver.say("hint")
-    :hint(step, _, _) = copy solver.mode else panic("the technique never came up")
-    reasoning = solver.follow_hint()
-    if step.technique == technique { return reasoning }
+    if solver.step().technique == technique { return solver.follow_hint() }
+    _ = solver.follow_hint()
   }
 }
 
@@ -730,24 +733,15 @@ test "fits is refused during a copy, and finds nothing in a full grid, right or 
 }
 
 test "all through a hard puzzle, a skeptic agrees with a careless solver's lists" {
-  printed = each(samples.hard)
-  var solver = Solver(printed), paper = Paper { digits: samples.grid_of(printed) }
   var rng = random.new(1)
-  while paper.digits.has(none) {
+  solve_with_skeptic(each(samples.hard), (solver, paper) => {
     var careless = copy solver
     for _ in 0..4 { careless.scribble(edit rng) }
     scribbled = Paper { digits: careless.game.digits(), ruled_out: paper.ruled_out }
     scribbled.check_fits(textbook.rows[rng.below(9)], line => careless.say(line))
 
-    area = solver.say("hint")
-    :hint(step, _, _) = copy solver.mode else panic("the coach is stuck")
-    technique = solver.say("more")
     paper.check_fits([], line => solver.say(line))
-    if paper.hear(step.technique, [area, technique, solver.say("more")]) is some(given) {
-      paper.digits[given.square] = given.digit
-      _ = solver.say("{grid.name(given.square)} {given.digit}")
-    }
-  }
+  })
 }
 
 test "the list of commands teaches fits" {

@@ -1,7 +1,6 @@
 import ./deduction { Deduction }
 import ./samples
-
-fn has_digit(text: Str) -> Bool { text.bytes.any(byte => byte.is_digit()) }
+import ./wording { has_digit }
 
 expect not has_digit(area(each(grid.all_houses)))
 expect not has_digit(technique(each(Technique.all)))

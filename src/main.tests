@@ -7,6 +7,7 @@ import server/scenarios {
 import ./client { guess, reach_check, reach_pointing, send, start_game, unwrapped, wrong_code }
 import ./devices { DiskHealth, Whereabouts, set_disk_failing }
 import ./samples
+import ./wording { has_digit }
 
 with scenarios, DiskHealth = devices.Health {}, Whereabouts = devices.Address {}
 
@@ -238,7 +239,7 @@ test "a hint begins again if another connection has made its move" {
     _ = send("b", "r1c6 8")
 
     reply = send("a", "more")
-    expect reply.contains("Look at") and not reply.bytes.any(byte => byte.is_digit())
+    expect reply.contains("Look at") and not has_digit(reply)
   })
 }
 

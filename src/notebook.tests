@@ -23,10 +23,10 @@ fn Spot.digits(self, choices: [Choice]) -> List<Int> {
   Choice.all.filter(choice => choices.has(choice)).map(choice => @digit(choice)).sorted()
 }
 
-// The pen digits on the paper. The row that has `skipped` is typed as `same`.
-pub data Paper { r1c3: Choice?, r1c9: Choice?, r5c5: Choice?, r9c1: Choice?, skipped: Spot? }
+// The pen digits that a copy has. The row that has `skipped` is typed as `same`.
+pub data CopiedPen { r1c3: Choice?, r1c9: Choice?, r5c5: Choice?, r9c1: Choice?, skipped: Spot? }
 
-fn Paper.digit(self, spot: Spot) -> Int? {
+fn CopiedPen.digit(self, spot: Spot) -> Int? {
   choice = match spot {
     :r1c1 => some(Choice.right)
     :r1c3 => @r1c3
@@ -38,9 +38,9 @@ fn Paper.digit(self, spot: Spot) -> Int? {
   spot.digit(try choice)
 }
 
-fn Paper.skips(self, row: Int) -> Bool { @skipped is some(spot) and spot.square / 9 == row }
+fn CopiedPen.skips(self, row: Int) -> Bool { @skipped is some(spot) and spot.square / 9 == row }
 
-fn Paper.lines(self) -> List<Text> {
+fn CopiedPen.lines(self) -> List<Text> {
   var squares = samples.easy.char_list().map(c => "{c}")
   for spot in Spot.all {
     if @digit(spot) is some(digit) { squares[spot.square] = "{digit}" }
@@ -54,7 +54,7 @@ pub type Action =
   | pencil(Spot, Choice, Choice)
   | cross(Spot, Choice)
   | erase(Spot)
-  | copy_in(Paper)
+  | copy_in(CopiedPen)
   | undo
   | mend
 
@@ -105,12 +105,12 @@ pub fn Notebook.act(edit self, action: Action) -> List<Text> {
       @write(Entry { spot })
       ["erase {spot.name}"]
     }
-    :copy_in(paper) => {
+    :copy_in(copied) => {
       batch = @entries.size
       for spot in Spot.all {
-        if paper.skips(spot.square / 9) { continue }
+        if copied.skips(spot.square / 9) { continue }
         was = @entry(spot)
-        if paper.digit(spot) is some(digit) {
+        if copied.digit(spot) is some(digit) {
           if was.tool is not :pen or was.digits[0] != digit {
             @write(Entry { spot, digits: [digit], tool: :pen, batch })
           }
@@ -119,7 +119,7 @@ pub fn Notebook.act(edit self, action: Action) -> List<Text> {
         }
       }
 
-      ["copy"] + paper.lines() + ["done"]
+      ["copy"] + copied.lines() + ["done"]
     }
     :undo => {
       if @entries.pop()?.batch is some(batch) { @entries.retain(entry => entry.batch != batch) }

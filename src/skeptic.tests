@@ -73,7 +73,7 @@ fn check_list(reply: Str, name: Str, digits: [Text]) {
     expect wording.items(listed, "or") == digits
   } else {
     [rest] = blanks(reply, "I have no list for {name}._") else panic("can't read: {reply}")
-    expect not rest.bytes.any(byte => byte.is_digit())
+    expect not wording.has_digit(rest)
   }
 }
 

@@ -17,6 +17,15 @@ pub fn blanks(line: Str, pattern: Str) -> List<Text> {
   filled
 }
 
+pub fn has_digit(text: Str) -> Bool { text.bytes.any(byte => byte.is_digit()) }
+
+// Returns the line that writes a hint's digit, or none if its reasoning doesn't end by giving one.
+pub fn advised_move(reasoning: Str) -> Text? {
+  ending = reasoning.lines().last() else panic("there's no reasoning")
+  [name, number] = blanks(ending, "So _ is _.") else return none
+  "{name} {number}"
+}
+
 // Reads "a, b and c".
 pub fn items(text: Str, conjunction: Str = "and") -> List<Text> {
   text.replace(" {conjunction} ", ", ").split_text(", ").map(item => copy item)
