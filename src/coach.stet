@@ -3,7 +3,7 @@
 part coach/moves, coach/copies, coach/hints, coach/rescues, secrecy
 
 import ./commands { Command }
-import ./copying { Change, Draft, Page }
+import ./copying { Change, Draft }
 import ./display
 import ./fits { Fit }
 import ./game { Game, Move, Span, Writing, max_moves }
@@ -92,7 +92,7 @@ fn run(edit game: Game, edit mode: Mode, command: Command) -> Text {
       copying.instructions
     }
     :undo => take_back(edit game)
-    :show => display.game_grid(game)
+    :show => display.written_grid(game.page())
     :fits(square) => fits.survey(game)[square].describe(square)
     :all_fits => fits.describe_all(fits.survey(game))
     :moves => display.moves(game)

@@ -1,7 +1,8 @@
-// A copy of the paper while it's being typed in and checked. Nothing here changes the game.
+// A copy of the paper while it's being typed in and checked. It's given only the game's page, so
+// nothing here can change the game or consult the solution.
 import ./display
-import ./game { Game, Move, Writing }
-import ./grid { Digit, Grid, Placement, Square }
+import ./game { Move, Page, Writing }
+import ./grid { Digit, Placement, Square }
 import ./rows { Rows, how_to_correct }
 
 pub const instructions = """
@@ -14,14 +15,6 @@ pub const instructions = """
     done              record the copy, once you've checked all nine rows
     back              drop the copy
   """
-
-// What `show` would show of a game. A copy is given nothing else, so it can't consult the solution.
-pub data Page { printed: Grid, writings: List<Writing>, ruled_out: List<Placement> }
-  where writings.size == 81
-
-pub fn Page.new(game: Game) -> Page {
-  Page { printed: game.puzzle.printed, writings: game.writings(), ruled_out: game.ruled_out }
-}
 
 // What was typed for a square. A row that's left alone is never filled in from the game, which
 // another connection may yet change.
@@ -51,7 +44,7 @@ pub fn Draft.prompt(self) -> Text {
 pub fn Draft.respond(edit self, page: Page, words: [Str]) -> Text {
   match words {
     ["help" | "commands" | "?"] => instructions
-    ["show"] => if @is_complete() { @check(page) } else { @picture(page) }
+    ["show"] => if @is_complete() { @check(page) } else { display.written_grid(@laid_over(page)) }
     ["same"] if @is_complete() => rows.Misfit.no_row_left.describe()
     ["same"] => @set_entries(page, @entries.size, List.filled(9, Entry.same))
     else => @type_rows(page, words) catch misfit { misfit.describe() }
@@ -140,9 +133,9 @@ pub fn Draft.changes(self, page: Page) -> List<Change> {
 
 // ## Checking
 
-fn Draft.picture(self, page: Page) -> Text {
-  writings = List.filled_by(81, square => @writing(page, square))
-  display.written_grid(page.printed, writings, page.ruled_out)
+// Returns the page as it would become.
+fn Draft.laid_over(self, page: Page) -> Page {
+  Page { ..page, writings: List.filled_by(81, square => @writing(page, square)) }
 }
 
 pub fn Draft.check(edit self, page: Page) -> Text {
@@ -150,7 +143,8 @@ pub fn Draft.check(edit self, page: Page) -> Text {
   claim before describe(listed) { listed == (old self).changes(page) }
 
   @shown = @changes(page)
-  "{@picture(page)}\n{describe(@shown)}{@warnings(page)}{what_next}"
+  copied = @laid_over(page)
+  "{display.written_grid(copied)}\n{describe(@shown)}{@warnings(copied)}{what_next}"
 }
 
 const what_next: Text =
@@ -169,16 +163,12 @@ fn listing(heading: Str, changes: [Change]) -> Text {
 }
 
 // This remarks only on what anyone could see on the paper.
-fn Draft.warnings(self, page: Page) -> Text {
-  digits = grid.from_squares(List.filled_by(81, square => match @writing(page, square) {
-    :pen(digit) => some(digit)
-    :blank | :pencil(_) => page.printed[square]
-  }))
-
+fn Draft.warnings(self, copied: Page) -> Text {
+  digits = copied.digits()
   var text = ""
   for square, entry in @entries {
     if entry is :digit(digit)
-        and page.printed[square] is none
+        and copied.printed[square] is none
         and grid.find_repeat(digits, Placement { square, digit }) is some(other) {
       text.add("Careful: {grid.name(square)} repeats {grid.name(other)}.\n")
     }

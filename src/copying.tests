@@ -1,11 +1,11 @@
-import ./game { Move }
+import ./game { Game }
 import ./samples
 
 type Copier { game: Game, draft: Draft = Draft() }
 
 fn Copier.new() -> Copier { Copier { game: Game(samples.puzzle_of(samples.easy)) } }
 
-fn Copier.say(edit self, line: Str) -> Text { @draft.respond(Page(@game), line.words().list()) }
+fn Copier.say(edit self, line: Str) -> Text { @draft.respond(@game.page(), line.words().list()) }
 
 // Leaves the rest of the rows alone, and returns the check.
 fn Copier.finish(edit self) -> Text {

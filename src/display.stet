@@ -1,7 +1,7 @@
 // Lays out what the coach shows, for a plain terminal.
 import unicode/wrapping
-import ./game { Game, Move, Span, Writing }
-import ./grid { Digit, Grid, Placement, Square }
+import ./game { Game, Move, Page, Span }
+import ./grid { Digit, Grid, Square }
 
 const width = 72
 
@@ -25,11 +25,8 @@ pub fn printed_grid(printed: Grid) -> Text {
   draw(printed.map(square => if square is some(digit) { "[{digit}]" } else { " . " }))
 }
 
-pub fn game_grid(game: Game) -> Text {
-  written_grid(game.puzzle.printed, game.writings(), game.ruled_out)
-}
-
-pub fn written_grid(printed: Grid, writings: [Writing], hinted: [Placement]) -> Text {
+pub fn written_grid(page: Page) -> Text {
+  Page { printed, writings, ruled_out: hinted } = page
   squares = List.filled_by(81, square => match (printed[square], writings[square]) {
     (some(digit), _) => "[{digit}]"
     (none, :pen(digit)) => " {digit} "

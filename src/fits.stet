@@ -1,6 +1,6 @@
 // Which digits fit a square, going only by what's on the paper and what hints have said.
 import ./display
-import ./game { Game }
+import ./game { Game, Page }
 import ./grid { Digit, Grid, Placement, Square }
 
 // What the coach will say of a square.
@@ -25,15 +25,16 @@ pub fn survey(game: Game) -> List<Fit> {
     }
   }
 
-  survey_from(game.puzzle.printed, game.digits(), game.ruled_out)
+  survey_page(game.page())
 }
 
 // This isn't given the game, so it can't consult the solution.
-fn survey_from(printed: Grid, digits: Grid, ruled_out: [Placement]) -> List<Fit> {
+fn survey_page(page: Page) -> List<Fit> {
+  digits = page.digits()
   List.filled_by(81, square => {
-    if printed[square] is not none { return Fit.printed }
+    if page.printed[square] is not none { return Fit.printed }
     if digits[square] is not none { return Fit.in_pen }
-    fit_of_empty(digits, ruled_out, square)
+    fit_of_empty(digits, page.ruled_out, square)
   })
 }
 

@@ -11,6 +11,18 @@ pub const max_moves = 2_000
 // possible there. So a square whose marks are all crossed out is wrong, where a blank one isn't.
 pub type Writing = blank | pen(Digit) | pencil(List<Digit>)
 
+// All that a solver can see of a game. Code that's given only this can't consult the solution.
+pub data Page { printed: Grid, writings: List<Writing>, ruled_out: List<Placement> }
+  where writings.size == 81
+
+// The printed digits and those in pen, right or wrong.
+pub fn Page.digits(self) -> Grid {
+  grid.from_squares(List.filled_by(81, square => match @writings[square] {
+    :pen(digit) => some(digit)
+    :blank | :pencil(_) => @printed[square]
+  }))
+}
+
 // A move replaces whatever was written in its square.
 pub data Move { square: Square, writing: Writing }
 
@@ -55,9 +67,11 @@ pub fn Game.writing(self, square: Square) -> Writing {
 // Returns the copy that a move came from.
 pub fn Game.copy_of(self, at: Int) -> Span? { @copies.first_where(span => span.has(at)) }
 
-pub fn Game.writings(self) -> List<Writing> { List.filled_by(81, square => @writing(square)) }
+pub fn Game.page(self) -> Page {
+  writings = List.filled_by(81, square => @writing(square))
+  Page { printed: @puzzle.printed, writings, ruled_out: @ruled_out }
+}
 
-// The printed digits and those in pen, right or wrong.
 pub fn Game.digits(self) -> Grid {
   claim every square in 0..81 {
     @puzzle.printed[square] is none or result[square] == @puzzle.printed[square]
@@ -68,10 +82,7 @@ pub fn Game.digits(self) -> Grid {
       == if @writing(square) is :pen(digit) { some(digit) } else { @puzzle.printed[square] }
   }
 
-  grid.from_squares(List.filled_by(81, square => match @writing(square) {
-    :pen(digit) => some(digit)
-    :blank | :pencil(_) => @puzzle.printed[square]
-  }))
+  @page().digits()
 }
 
 // This goes by what's on the paper, so that the reply to a move never consults the solution.

@@ -134,7 +134,7 @@ fn premise(board: Board, need: Need) -> List<Text> {
     :place_for(digit, house) => (
       "Where can {digit} go in {house_name(house)}?",
       squares_shut_out(board, lost),
-      square_list(options, "or"),
+      display.square_list(squares_of(options), "or"),
     )
   }
 
@@ -173,18 +173,17 @@ fn squares_shut_out(board: Board, lost: [Placement]) -> List<Text> {
   for blocker in 0..81 {
     ways = lost.filter(way => grid.find_repeat(board.digits, way) == blocker)
     if ways.is_empty() { continue }
-    causes.push("The {ways[0].digit} in {grid.name(blocker)} rules out {square_list(ways, "and")}.")
+    shut_out = display.square_list(squares_of(ways))
+    causes.push("The {ways[0].digit} in {grid.name(blocker)} rules out {shut_out}.")
   }
 
   causes
 }
 
-fn square_list(placements: [Placement], conjunction: Str) -> Text {
-  display.list(placements.map(placement => grid.name(placement.square)), conjunction)
-}
+fn squares_of(placements: [Placement]) -> List<Square> { placements.map(each => each.square) }
 
 // As in "2 in r1c1 and r1c2; 7 in r1c2".
 fn placement_list(placements: [Placement]) -> Text {
   by_digit = placements.sorted_by(each => (each.digit, each.square)).group_by(each => each.digit)
-  by_digit.map((digit, group) => "{digit} in {square_list(group, "and")}").join("; ")
+  by_digit.map((digit, group) => "{digit} in {display.square_list(squares_of(group))}").join("; ")
 }

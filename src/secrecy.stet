@@ -33,12 +33,14 @@ pub fn keeps_solution_secret(edit a: Game, edit b: Game, mode: Mode, words: [Str
   }
 
   if commands.parse(words) is some(:hint | :more | :rescue | :mend) { return true }
-  prove a.writings() == b.writings()
+  prove a.page() == b.page()
   prove a.digits() == b.digits()
   var a_mode = copy mode, b_mode = copy mode
-  respond(edit a, edit a_mode, words) == respond(edit b, edit b_mode, words)
-    and a_mode == b_mode
-    and look_alike(a, b)
+  a_reply = respond(edit a, edit a_mode, words)
+  b_reply = respond(edit b, edit b_mode, words)
+  prove look_alike(a, b)
+  prove a.page() == b.page()
+  a_reply == b_reply and a_mode == b_mode and look_alike(a, b)
 }
 
 // During a copy, that goes for every line.
@@ -47,7 +49,7 @@ fn copying_keeps_solution_secret(edit a: Game, edit b: Game, mode: Mode, words: 
   proved require look_alike(a, b) and mode is :copying(_)
   claim result
 
-  prove Page(a) == Page(b)
+  prove a.page() == b.page()
   var a_mode = copy mode, b_mode = copy mode
   a_reply = respond(edit a, edit a_mode, words)
   b_reply = respond(edit b, edit b_mode, words)

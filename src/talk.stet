@@ -103,12 +103,12 @@ fn resume(connection: listener.Connection, edit stage: Stage, code: Str) -> Text
   match auth_throttle.attempt(caller, () => database.state().game(code)) {
     :valid(_) => {
       // The game that was just found may have a save in doubt.
-      picture = saving.with_game(code, game => display.game_grid(game)) catch trouble {
+      page = saving.with_game(code, game => game.page()) catch trouble {
         return trouble.describe(retry: "resume")
       }
 
       stage = :playing(code, :play)
-      "Welcome back.\n{picture}"
+      "Welcome back.\n{display.written_grid(page)}"
     }
     :invalid => "I have no game with that code."
     :try_later => "That's too many wrong codes. Please try again in a minute."

@@ -15,7 +15,7 @@ fn continue_copy(edit game: Game, edit mode: Mode, words: [Str]) -> Text {
   spec made = (old game).moves
   spec is_recorded = words is ["done"]
     and typed.is_complete()
-    and typed.changes(Page(old game)) == shown
+    and typed.changes((old game).page()) == shown
     and (shown.is_empty() or made.size + shown.size <= max_moves)
 
   // **Whole or not at all.** Only `done` records anything, and then it's one copy, with a move for
@@ -34,7 +34,7 @@ fn continue_copy(edit game: Game, edit mode: Mode, words: [Str]) -> Text {
   // and still held what it did then.
   claim if is_recorded {
     every square in 0..81 {
-      game.writing(square) == typed.writing(Page(old game), square)
+      game.writing(square) == typed.writing((old game).page(), square)
     }
   }
 
@@ -46,7 +46,7 @@ fn continue_copy(edit game: Game, edit mode: Mode, words: [Str]) -> Text {
   // What counts as shown changes only when the reply has the check in it.
   claim if mode is :copying(next) {
     if Draft.check called {
-      next.shown == next.changes(Page(game))
+      next.shown == next.changes(game.page())
         and last Draft.check returned told
         and result.ends_with(told)
     } else {
@@ -60,7 +60,7 @@ fn continue_copy(edit game: Game, edit mode: Mode, words: [Str]) -> Text {
   }
 
   var draft = mode.draft()
-  page = Page(game)
+  page = game.page()
   reply = if words is not ["done"] {
     draft.respond(page, words)
   } else if not draft.is_complete() {

@@ -17,7 +17,7 @@ fn mend(edit game: Game, edit mode: Mode) -> Text {
   }
 
   game.erase_mistakes()
-  "{display.game_grid(game)}\nEverything that's left is right."
+  "{display.written_grid(game.page())}\nEverything that's left is right."
 }
 
 // ## Rules for `run`
