@@ -25,18 +25,16 @@ pub data Change { square: Square, was: Writing, now: Writing }
 pub fn Change.move(self) -> Move { Move { square: @square, writing: @now } }
 
 pub type Draft {
-  pub readonly entries: List<Entry> = [],
+  pub readonly entries: rows.SoFar<Entry> = [],
   pub readonly shown: List<Change> = [],  // what the latest check said would change
-} where entries.size % 9 == 0 and entries.size <= 81
+}
 
 pub fn Draft.new() -> Draft { Draft {} }
 
-fn Draft.row_count(self) -> Int { @entries.size / 9 }
-
-pub fn Draft.is_complete(self) -> Bool { @row_count() == 9 }
+pub fn Draft.is_complete(self) -> Bool { rows.count(@entries) == 9 }
 
 pub fn Draft.prompt(self) -> Text {
-  if @is_complete() { "copy check" } else { "copy {@row_count() + 1}" }
+  if @is_complete() { "copy check" } else { "copy {rows.count(@entries) + 1}" }
 }
 
 // ## Typing
@@ -52,7 +50,7 @@ pub fn Draft.respond(edit self, page: Page, words: [Str]) -> Text {
 }
 
 fn Draft.type_rows(edit self, page: Page, words: [Str]) -> Text {
-  typed = rows.parse(words, @row_count())
+  typed = rows.parse(words, rows.count(@entries))
     else return "I didn't follow that, and you're still copying. Type \"help\" or \"back\"."
   if first_misprint(page, typed) is some(square) {
     return "{grid.name(square)} is printed, so it has to be copied as it is. Please try again."

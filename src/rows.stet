@@ -4,6 +4,11 @@ import ./grid { Digit, Square }
 // Whole rows, in reading order from the square `start`.
 pub data Rows { start: Square, squares: List<Digit?> }
 
+// The whole rows that have been typed so far, with a T for each square.
+pub type SoFar<T> = List<T> where it.size % 9 == 0 and it.size <= 81
+
+pub fn count<T>(so_far: [T]) -> Int { so_far.size / 9 }
+
 // Returns the squares so far, with some from `start` on replaced or added.
 pub fn overwrite<T: Copy>(so_far: [T], start: Size, squares: [T]) -> List<T> {
   so_far[..start] + squares + so_far[min(start + squares.size, so_far.size)..]

@@ -18,9 +18,9 @@ pub const instructions = """
   """
 
 pub type Setup {
-  squares: List<Digit?> = [],
+  squares: rows.SoFar<Digit?> = [],
   pub readonly checked: Puzzle? = none,  // the nine rows, if they have exactly one solution
-} where squares.size % 9 == 0 and squares.size <= 81
+}
   // The puzzle that's ready to start is never left over from rows that have since been corrected.
   claim if @checked is some(ready) {
     @squares.size == 81
@@ -30,12 +30,10 @@ pub type Setup {
 
 pub fn Setup.new() -> Setup { Setup {} }
 
-fn Setup.row_count(self) -> Int { @squares.size / 9 }
-
 fn Setup.printed(self) -> Grid { grid.from_squares(@squares) }
 
 pub fn Setup.prompt(self) -> Text {
-  if @row_count() < 9 { "row {@row_count() + 1}" } else { "check" }
+  if rows.count(@squares) < 9 { "row {rows.count(@squares) + 1}" } else { "check" }
 }
 
 pub fn Setup.respond(edit self, words: [Str]) -> Text {
@@ -49,14 +47,14 @@ pub fn Setup.respond(edit self, words: [Str]) -> Text {
 }
 
 fn Setup.type_rows(edit self, words: [Str]) -> Text {
-  typed = rows.parse(words, @row_count())
+  typed = rows.parse(words, rows.count(@squares))
     else return "I didn't follow that, and the game hasn't started yet. Type \"help\"."
   @set_squares(rows.overwrite(@squares, typed.start, typed.squares))
 }
 
 fn Setup.set_squares(edit self, take squares: List<Digit?>) -> Text {
   self = Setup { squares }
-  if @row_count() < 9 { return "" }
+  if rows.count(@squares) < 9 { return "" }
 
   picture = display.printed_grid(@printed())
   @checked = puzzle.check_printed(@printed()) catch flaw {
