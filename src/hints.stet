@@ -27,8 +27,7 @@ fn house_name(house: House) -> Text {
 // ## The second level
 
 pub fn technique(kind: Technique) -> Text {
-  gives_digit = kind is :last_square | :cross_hatching | :only_place_in_line | :only_digit
-  if gives_digit { what_to_look_for(kind) } else { "{what_to_look_for(kind)}\n{way_on}" }
+  if kind.gives_digit() { what_to_look_for(kind) } else { "{what_to_look_for(kind)}\n{way_on}" }
 }
 
 // Hints ignore pencil marks, so crossing out the right one wouldn't get a solver past this hint.
@@ -40,9 +39,8 @@ fn what_to_look_for(kind: Technique) -> Str {
     :last_square => "Look for a last square. Only one is left to fill, so what's missing?"
     :cross_hatching =>
       "Try cross-hatching. Some digit is shut out of all but one square of the box."
-    :only_place_in_line =>
-      "Look for a hidden single: a digit that fits only one square of the line."
-    :only_digit => "Look for a naked single: a square where only one digit fits."
+    :hidden_single => "Look for a hidden single: a digit that fits only one square of the line."
+    :naked_single => "Look for a naked single: a square where only one digit fits."
     :pointing => "Try pointing. Some digit's places in the box all lie in one line."
     :claiming => "Try claiming. Some digit's places in the line all lie in one box."
     :naked_pair => "Look for a naked pair: two squares that allow only the same two digits."
@@ -85,18 +83,16 @@ fn argument(board: Board, step: Step) -> Text? {
   digits = used_up.filter_map(need => if need is :place_for(digit, _) { some(digit) } else { none })
   places =
     display.list(used_up.sorted_by(need => need.way(0).square).map(need => place_name(need)), "and")
-  match step.technique {
-    :last_square | :cross_hatching | :only_place_in_line | :only_digit => none
-    :pointing | :claiming =>
-      "Whichever it is, it's in {places}, which can have only one {digits[0]}."
-    :naked_pair | :naked_triple | :naked_quad => {
+  match step.technique.family {
+    :single => none
+    :confined => "Whichever it is, it's in {places}, which can have only one {digits[0]}."
+    :naked_set => {
       taken = display.digit_list(digits.sorted(), "and")
       "Between them, those squares use up the {taken} of {house_name(step.deduction.area)}."
     }
-    :hidden_pair | :hidden_triple | :hidden_quad =>
-      "Between them, those digits fill {places}, and leave no room for any other."
-    :x_wing | :swordfish => "Between them, those lines use up the {digits[0]}s of {places}."
-    :xy_wing => wing_argument(board, step.deduction.premises)
+    :hidden_set => "Between them, those digits fill {places}, and leave no room for any other."
+    :fish => "Between them, those lines use up the {digits[0]}s of {places}."
+    :wing => wing_argument(board, step.deduction.premises)
   }
 }
 

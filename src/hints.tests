@@ -30,7 +30,7 @@ test "a naked single accounts for every other digit, including one that a hint r
     conclusion: :place(Placement { square: 2, digit: 4 }),
   }
 
-  expect reasoning(later, Step { technique: :only_digit, deduction: single }) == """
+  expect reasoning(later, Step { technique: :naked_single, deduction: single }) == """
     What can go in r1c3?
     - Its box already has 3, 5, 6, 8 and 9.
     - Its row already has 7.

@@ -207,8 +207,8 @@ fn Reading.is_example_of(self, technique: Technique, area: [Int], paper: Paper) 
   match technique {
     :last_square => is_single and is_naked and area.count(at => paper.digits[at] is none) == 1
     :cross_hatching => is_single and is_hidden and is_box
-    :only_place_in_line => is_single and is_hidden and not is_box
-    :only_digit => is_single and is_naked
+    :hidden_single => is_single and is_hidden and not is_box
+    :naked_single => is_single and is_naked
     :pointing => is_confined and is_hidden and is_box
     :claiming => is_confined and is_hidden and not is_box
     :naked_pair => is_naked and asked.size == 2

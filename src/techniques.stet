@@ -3,23 +3,31 @@ import ./board { Board, Need, digit_needs, square_needs }
 import ./deduction { Deduction }
 import ./grid { Digit, FullGrid, House, HouseKind, Placement, Square }
 
-// These are in README.md's order, easiest first.
-pub type Technique =
-  | last_square
-  | cross_hatching
-  | only_place_in_line
-  | only_digit
-  | pointing
-  | claiming
-  | naked_pair
-  | hidden_pair
-  | naked_triple
-  | hidden_triple
-  | x_wing
-  | xy_wing
-  | swordfish
-  | naked_quad
-  | hidden_quad
+// Techniques of one family make the same argument.
+pub type Family = single | confined | naked_set | hidden_set | fish | wing
+
+// These are in README.md's order, easiest first. Cross-hatching is a hidden single in a box, so
+// `hidden_single` is one in a line.
+pub table Technique | family: Family {
+  last_square       | :single
+  cross_hatching    | :single
+  hidden_single     | :single
+  naked_single      | :single
+  pointing          | :confined
+  claiming          | :confined
+  naked_pair        | :naked_set
+  hidden_pair       | :hidden_set
+  naked_triple      | :naked_set
+  hidden_triple     | :hidden_set
+  x_wing            | :fish
+  xy_wing           | :wing
+  swordfish         | :fish
+  naked_quad        | :naked_set
+  hidden_quad       | :hidden_set
+}
+
+// The others only rule digits out.
+pub fn Technique.gives_digit(self) -> Bool { @family is :single }
 
 pub data Step { technique: Technique, deduction: Deduction }
 
@@ -67,15 +75,13 @@ fn find(board: Board, technique: Technique) -> Deduction? {
     every_need_is_searched(need)
   }
 
-  claim if result is some(found) and Int(technique) <= Int(Technique.only_digit) {
-    found.conclusion is :place(_)
-  }
+  claim if result is some(found) and technique.gives_digit() { found.conclusion is :place(_) }
 
   match technique {
     :last_square => first_in(grid.all_houses, house => last_square(board, house))
     :cross_hatching => first_in(boxes, box => single(board, box, digit_needs(box)))
-    :only_place_in_line => first_in(lines, line => single(board, line, digit_needs(line)))
-    :only_digit => first_in(boxes, box => single(board, box, square_needs(box)))
+    :hidden_single => first_in(lines, line => single(board, line, digit_needs(line)))
+    :naked_single => first_in(boxes, box => single(board, box, square_needs(box)))
     :pointing => confined(board, boxes, :row) else confined(board, boxes, :column)
     :claiming => confined(board, lines, :box)
     :naked_pair => naked_set(board, 2)
@@ -115,15 +121,15 @@ fn single(board: Board, area: House, needs: [Need]) -> Deduction? {
 // The technique that finds a need when it has just one option left.
 spec fn single_for(need: Need) -> Technique {
   match need {
-    :digit_for(_) => :only_digit
-    :place_for(_, house) => if house.kind is :box { :cross_hatching } else { :only_place_in_line }
+    :digit_for(_) => :naked_single
+    :place_for(_, house) => if house.kind is :box { :cross_hatching } else { :hidden_single }
   }
 }
 
 proof fn every_need_is_searched(need: Need) {
   claim match single_for(need) {
     :cross_hatching => any box in boxes { digit_needs(box).has(need) }
-    :only_place_in_line => any line in lines { digit_needs(line).has(need) }
+    :hidden_single => any line in lines { digit_needs(line).has(need) }
     else => any box in boxes { square_needs(box).has(need) }
   }
 

@@ -16,21 +16,21 @@ pub fn easiest_first() -> List<Technique> {
 }
 
 pub table name_of(technique: Technique) -> Str {
-  :last_square        => "last square"
-  :cross_hatching     => "cross-hatching"
-  :only_place_in_line => "hidden single in a line"
-  :only_digit         => "naked single"
-  :pointing           => "pointing"
-  :claiming           => "claiming"
-  :naked_pair         => "naked pair"
-  :hidden_pair        => "hidden pair"
-  :naked_triple       => "naked triple"
-  :hidden_triple      => "hidden triple"
-  :x_wing             => "X-wing"
-  :xy_wing            => "XY-wing"
-  :swordfish          => "swordfish"
-  :naked_quad         => "naked quad"
-  :hidden_quad        => "hidden quad"
+  :last_square    => "last square"
+  :cross_hatching => "cross-hatching"
+  :hidden_single  => "hidden single in a line"
+  :naked_single   => "naked single"
+  :pointing       => "pointing"
+  :claiming       => "claiming"
+  :naked_pair     => "naked pair"
+  :hidden_pair    => "hidden pair"
+  :naked_triple   => "naked triple"
+  :hidden_triple  => "hidden triple"
+  :x_wing         => "X-wing"
+  :xy_wing        => "XY-wing"
+  :swordfish      => "swordfish"
+  :naked_quad     => "naked quad"
+  :hidden_quad    => "hidden quad"
 }
 
 // The possible digits of each square. A square that's filled has none.
@@ -73,8 +73,8 @@ pub fn Sheet.applies(self, technique: Technique) -> Bool {
   match technique {
     :last_square => houses.any(house => house.count(at => @marks[at].size > 0) == 1)
     :cross_hatching => @has_only_place(boxes)
-    :only_place_in_line => @has_only_place(lines)
-    :only_digit => @marks.any(marks => marks.size == 1)
+    :hidden_single => @has_only_place(lines)
+    :naked_single => @marks.any(marks => marks.size == 1)
     :pointing => @has_confined_digit(boxes, lines)
     :claiming => @has_confined_digit(lines, boxes)
     :naked_pair => @has_naked_set(2)
