@@ -33,14 +33,14 @@ pub fn Trouble.describe(self, retry: Str? = none) -> Text {
 }
 
 pub fn add_game(code: Str, game: Game) fails Trouble {
-  change((state, tx) => state.add_game(code, game, tx.now))
+  change((state, _) => state.add_game(code, game))
 }
 
 // Gives `f` a game as one change to the store, and saves the game if `f` edits it.
 pub fn with_game<T: Copy + Owned>(code: Str, f: pure fn(edit Game) -> T) -> T fails Trouble {
-  change((state, tx) => {
+  change((state, _) => {
     (answer, edited) = try_out(state.known_game(code), f)
-    if edited is some(game) { state.save_game(code, game, tx.now) }
+    if edited is some(game) { state.save_game(code, game) }
     answer
   }) catch trouble {
     // A mere look has no save to be refused or in doubt, so it was caught up in another's. A change

@@ -3,8 +3,10 @@ import server/saved_state
 import server/store
 import ./game { Game }
 
-// `changed` is by the machine's clock, which may be wrong, so nothing goes by it.
-data Saved { game: Game, changed: Moment }
+data Saved { game: Game }
+
+// Older rows also have the time of their last change, which nothing needs.
+Saved is store.Row { removed = ["changed"] }
 
 // Games are kept for good, by their codes.
 pub type State { games: store.Table<Text, Saved> = store.Table() }
@@ -34,10 +36,6 @@ pub fn State.known_game(self, code: Str) -> Game {
   @game(code) else panic("a game is never removed")
 }
 
-pub fn State.add_game(edit self, code: Str, game: Game, now: Moment) {
-  @games.insert(code, Saved { game, changed: now })
-}
+pub fn State.add_game(edit self, code: Str, game: Game) { @games.insert(code, Saved { game }) }
 
-pub fn State.save_game(edit self, code: Str, game: Game, now: Moment) {
-  @games.put(code, Saved { game, changed: now })
-}
+pub fn State.save_game(edit self, code: Str, game: Game) { @games.put(code, Saved { game }) }
