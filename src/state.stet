@@ -15,6 +15,7 @@ pub State is store.Tables
 
 pub const database = saved_state.Database<State>.new()
 
+// Each rule is checked on every save, and it's also proved that no change breaks one.
 pub State is saved_state.Stored {
   fn rules(before: State, after: State, edit tx: saved_state.Tx) {
     is_print_fixed = after.games.all_changes(before.games, (_, was, now) => match (was, now) {
@@ -22,7 +23,8 @@ pub State is saved_state.Stored {
       else => true
     })
 
-    tx.guard_rule("the printed digits never change", is_print_fixed)
+    kept_print = tx.keeps_rule("the printed digits never change", is_print_fixed)
+    proved require kept_print
 
     is_all_kept = after.games.all_changes(before.games, (_, _, now) => now is not none)
     kept_games = tx.keeps_rule("a game is never removed", is_all_kept)

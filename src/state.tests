@@ -11,6 +11,7 @@ test "a saved game can be played, but can't be given other printed digits" {
 
   var after = copy before, tx = saved_state.fake_tx("", Moment.epoch())
   after.save_game("code", game)
+  tx.skip_proof()
   saved_state.run_rules(before, after, edit tx)
   expect (tx.broken_rule is none) == (printed == samples.easy)
 }
