@@ -74,10 +74,6 @@ pub fn Game.page(self) -> Page {
 
 pub fn Game.digits(self) -> Grid {
   claim every square in 0..81 {
-    @puzzle.printed[square] is none or result[square] == @puzzle.printed[square]
-  }
-
-  claim every square in 0..81 {
     result[square]
       == if @writing(square) is :pen(digit) { some(digit) } else { @puzzle.printed[square] }
   }
