@@ -11,16 +11,20 @@ pub const max_moves = 2_000
 // possible there. So a square whose marks are all crossed out is wrong, where a blank one isn't.
 pub type Writing = blank | pen(Digit) | pencil(List<Digit>)
 
+// Returns the digit that a square shows, in print or in pen, right or wrong.
+fn Writing.over(self, printed: Digit?) -> Digit? {
+  match self {
+    :pen(digit) => some(digit)
+    :blank | :pencil(_) => printed
+  }
+}
+
 // All that a solver can see of a game. Code that's given only this can't consult the solution.
 pub data Page { printed: Grid, writings: List<Writing>, ruled_out: List<Placement> }
   where writings.size == 81
 
-// The printed digits and those in pen, right or wrong.
 pub fn Page.digits(self) -> Grid {
-  grid.from_squares(List.filled_by(81, square => match @writings[square] {
-    :pen(digit) => some(digit)
-    :blank | :pencil(_) => @printed[square]
-  }))
+  grid.from_squares(List.filled_by(81, square => @writings[square].over(@printed[square])))
 }
 
 // A move replaces whatever was written in its square.
@@ -72,13 +76,14 @@ pub fn Game.page(self) -> Page {
   Page { printed: @puzzle.printed, writings, ruled_out: @ruled_out }
 }
 
+// These are the digits of its page. A hint asks for them often, so no page is built.
 pub fn Game.digits(self) -> Grid {
   claim every square in 0..81 {
     result[square]
       == if @writing(square) is :pen(digit) { some(digit) } else { @puzzle.printed[square] }
   }
 
-  @page().digits()
+  grid.from_squares(List.filled_by(81, square => @writing(square).over(@puzzle.printed[square])))
 }
 
 // This goes by what's on the paper, so that the reply to a move never consults the solution.

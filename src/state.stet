@@ -32,10 +32,13 @@ pub State is saved_state.Stored {
   }
 }
 
-pub fn State.game(self, code: Str) -> Game? { @games.get(code)?.game }
+// Returns the code if it's a game's, without copying the game.
+pub fn State.find_code(self, code: Str) -> Text? {
+  if @games.has(code) { code } else { none }
+}
 
 pub fn State.known_game(self, code: Str) -> Game {
-  @game(code) else panic("a game is never removed")
+  @games.get(code)?.game else panic("a game is never removed")
 }
 
 pub fn State.add_game(edit self, code: Str, game: Game) { @games.insert(code, Saved { game }) }

@@ -100,7 +100,7 @@ fn start(connection: listener.Connection, edit stage: Stage) -> Text {
 
 fn resume(connection: listener.Connection, edit stage: Stage, code: Str) -> Text {
   caller = auth_throttle.from_conn(connection.socket)
-  match auth_throttle.attempt(caller, () => database.state().game(code)) {
+  match auth_throttle.attempt(caller, () => database.state().find_code(code)) {
     :valid(_) => {
       // The game that was just found may have a save in doubt.
       page = saving.with_game(code, game => game.page()) catch trouble {
