@@ -112,6 +112,35 @@ test "a hint doesn't carry over into another game of the same puzzle" {
   })
 }
 
+// ## The examples in README.md
+
+const readme: [u8] = embed "../README.md"
+
+// A `…` in what's shown stands for any text.
+fn reads_as(reply: Str, shown: Str) -> Bool {
+  if not shown.contains("…") { return reply == shown }
+  not wording.blanks(reply, shown.replace("…", "_")).is_empty()
+}
+
+test "the examples run as they're shown, one after another" {
+  page = readme.utf8_lossy()
+  examples = page.cut_text("## A morning's puzzle").1 else panic("README.md has no examples")
+  with_server(() => {
+    var reply = write_bytes("a", "", 1s).bytes().utf8_lossy(), shown = "…"
+    for line in examples.lines().filter_map(each => each.strip_prefix("    ")) {
+      if line.cut_text("> ") is (prompt, some(typed)) {
+        expect reads_as(reply, "{shown}{prompt}> ")
+        reply = send("a", typed)
+        shown = ""
+      } else {
+        shown.add(if line == "…" { "…" } else { "{line}\r\n" })
+      }
+    }
+
+    expect reads_as(reply, "{shown}rescue> ")
+  })
+}
+
 // ## Stopping and coming back
 
 test "a puzzle is found by its code after a power failure" {
