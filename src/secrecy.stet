@@ -14,10 +14,13 @@ pub fn hints_ignore_slips(edit a: Game, edit b: Game) -> Bool {
 
   prove a.trusted_board() == b.trusted_board()
   var a_mode = Mode.play, b_mode = Mode.play
-  name_area(a, edit a_mode) == name_area(b, edit b_mode)
-    and continue_hint(edit a, edit a_mode) == continue_hint(edit b, edit b_mode)
-    and continue_hint(edit a, edit a_mode) == continue_hint(edit b, edit b_mode)
-    and a.ruled_out == b.ruled_out
+  is_area_same = name_area(a, edit a_mode) == name_area(b, edit b_mode)
+  prove is_area_same
+  is_technique_same = continue_hint(edit a, edit a_mode) == continue_hint(edit b, edit b_mode)
+  prove is_technique_same
+  is_reasoning_same = continue_hint(edit a, edit a_mode) == continue_hint(edit b, edit b_mode)
+  prove is_reasoning_same
+  is_area_same and is_technique_same and is_reasoning_same and a.ruled_out == b.ruled_out
 }
 
 // **The solution is a secret.** Only a hint or a rescue can depend on it. Any other line would get
